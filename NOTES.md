@@ -1,0 +1,37 @@
+# Notes
+
+## Open questions about the spec
+1. **Where does a recall end?** The spec only says where it starts. Here it runs to the clerk's
+   latest item on the task, so it covers the work that was done while the audit was out, even past
+   a later clean audit. It starts after the nearest earlier item, in work order, whose clean audit
+   has already returned.
+2. **Does a late error count when the work was done, or when its audit returns?** Here it's when
+   the work was done, so clean audits of later work still count. If a clerk's first item comes back
+   critical after the next 40 were all audited clean, the clerk ends up with a run of 40, and may be
+   promoted by the very audit that reports the error.
+3. **Are there errors short of critical?** The spec doesn't name any. Here there's one kind, minor,
+   which ends the run, costs one level and recalls nothing.
+4. **Is the log in the order that things happened?** It's taken to be, since the spec gives it no
+   times. The order of its finished items is the order in which the work was done.
+
+## Rules that must always hold
+1. A clerk earns lighter checking only through clean audits that have returned, counted in the
+   order the work was done. An audit that's still out holds back every clean one after it.
+2. An error counts as soon as it's reported, even while earlier audits are still out.
+3. A critical error recalls every unchecked item since that clerk's previous clean audit on the
+   task, and nothing else.
+4. No item is in the queue twice, and none leaves it without an audit.
+5. At full checking, no item goes unchecked.
+6. What a clerk does on one task changes nothing for another task or another clerk.
+7. The same levels, seed and log always select the same items.
+
+## Other rules
+- An item is selected or passed over once, when it's finished, at the level that its clerk has
+  then. A later change of level doesn't revisit it, and only a recall does.
+- A recalled item holds back a run just as a sampled one does, and its audit counts like any other.
+- An item that's already in the queue when a recall covers it keeps its place and its action.
+- A recall stands even if a clean audit that would have shortened it returns afterward.
+- An audit of an item that wasn't in the queue, such as a spot check or a customer's complaint, is
+  accepted and counts like any other.
+- An item has one audit. A second is refused, so a wrong result is corrected in the log itself.
+- An item's id is unique across all clerks and tasks, and finishing it again is refused.
