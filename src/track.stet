@@ -44,7 +44,22 @@ pub fn Track.audit(edit self, position: Size, verdict: Verdict) {
   @unsettle_from(position)
   @statuses[position] = :audited(verdict)
   @unsettled_drop += rungs_lost(@ladder, :audited(verdict))
+  if verdict is :critical { @recall_from(@recall_start(position)) }
   @settle()
+}
+
+// The position just after the last clean audit that comes before this item.
+fn Track.recall_start(self, position: Size) -> Size {
+  previous_clean = @statuses[..position].find_last_where(status => status is :audited(:clean))
+  (previous_clean else -1) + 1
+}
+
+// A recall runs to the latest item, since the clerk kept working while the audit was out.
+fn Track.recall_from(edit self, start: Size) {
+  @unsettle_from(start)
+  for edit status in @statuses[start..] {
+    if status is :unchecked { status = :queued(:recheck) }
+  }
 }
 
 // Counts items toward the standing until it comes to a queued one.

@@ -96,3 +96,60 @@ test "an audit that nobody asked for counts like any other" {
   expect praised.summary() == "light 4"
   expect faulted.summary() == "half 2"
 }
+
+// Shows the items in the letters that `work` takes, with `r` for one that was recalled.
+fn Track.letters(self) -> Text { @statuses.map(letter_of).join("") }
+
+table letter_of(status: Status) -> Str {
+  :unchecked          => "-"
+  :queued(:check)     => "s"
+  :queued(:recheck)   => "r"
+  :audited(:clean)    => "c"
+  :audited(:minor)    => "m"
+  :audited(:critical) => "x"
+}
+
+test "a critical error recalls the unchecked items since the previous clean audit" {
+  expect track_after("cc--c--x").letters() == "cc--crrx"
+  expect track_after("cc--cx").letters() == "cc--cx"
+  expect track_after("x").letters() == "x"
+}
+
+test "a minor error recalls nothing, and doesn't stop a recall" {
+  expect track_after("cccc-m-").letters() == "cccc-m-"
+  expect track_after("cccc-m-x").letters() == "ccccrmrx"
+}
+
+test "a recall passes an audit that's still out, and stands if that comes back clean" {
+  var track = track_after("cc-s-x")
+  expect track.letters() == "ccrsrx"
+  track.audit(3, :clean)
+  expect track.letters() == "ccrcrx"
+}
+
+test "a late critical error also recalls what was done while its audit was out" {
+  var track = track_after("cc-c-s-c-")
+  track.audit(5, :critical)
+  expect track.letters() == "cc-crxrcr"
+  expect track.summary() == "full 0"
+}
+
+test "a critical error in an unchecked item recalls the ones around it" {
+  var track = track_after("cc-c---")
+  track.audit(5, :critical)
+  expect track.letters() == "cc-crxr"
+}
+
+test "a second critical error can reach further back, and leaves the first recall as it is" {
+  var track = track_after("cc-s-c-x")
+  expect track.letters() == "cc-s-crx"
+  track.audit(3, :critical)
+  expect track.letters() == "ccrxrcrx"
+}
+
+test "a clerk stays at full checking until the recalled items are audited" {
+  var track = track_after("cc-xcc")
+  expect track.summary() == "full 0"
+  track.audit(2, :clean)
+  expect track.summary() == "half 2"
+}
