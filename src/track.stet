@@ -1,4 +1,5 @@
 // One clerk's work on one task, in the order it was done, and the level that it has earned.
+import ./draw { Draw }
 import ./ladder { Ladder, Level }
 
 pub type Verdict = clean | minor | critical
@@ -30,9 +31,8 @@ fn Track.standing(self) -> Standing { @standings[@settled_count()].dropped(@unse
 
 fn Track.settled_count(self) -> Int { @standings.size - 1 }
 
-// Adds a finished item. It's queued if its draw, which is from 0 to 99.99, is below the percent
-// that the clerk's level checks.
-pub fn Track.finish(edit self, draw: ladder.Percent) {
+// Adds a finished item. It's queued if its draw is below the percent that the clerk's level checks.
+pub fn Track.finish(edit self, draw: Draw) {
   @statuses.push(if draw < @level().percent { :queued(:check) } else { :unchecked })
   @settle()
 }
