@@ -1,0 +1,154 @@
+// Compares an Office, after every event, with a slow model that keeps one flat list of items and
+// works everything out afresh. The model calls none of the library's code.
+import random
+import sha256
+import ./ladder { Ladder, Level }
+import ./office { Assignment, ClerkLevel, Office, QueueEntry }
+import ./track { Action, Verdict }
+
+const levels: List<Level> = [
+  Level { name: "full", percent: 100, clean_run: 0 },
+  Level { name: "most", percent: 60, clean_run: 1 },
+  Level { name: "some", percent: 40, clean_run: 2 },
+  Level { name: "few", percent: 20.5, clean_run: 5 },
+]
+
+// These are in the order that an Office lists them.
+const assignments: List<Assignment> = [
+  Assignment { clerk: "Ana", task: "totals" },
+  Assignment { clerk: "Ana", task: "vendors" },
+  Assignment { clerk: "Ben", task: "totals" },
+]
+
+data Item { id: Text, assignment: Assignment, asked: Action?, verdict: Verdict? = none }
+
+fn Item.is_waiting(self) -> Bool { @asked is not none and @verdict is none }
+
+type Model { items: List<Item> = [] }
+
+fn Model.level(self, assignment: Assignment) -> ClerkLevel {
+  var rung = 0, clean_run = 0, is_held = false
+  for item in @items.filter(item => item.assignment == assignment) {
+    if item.is_waiting() { is_held = true }
+    match (item.verdict else continue) {
+      :clean => if not is_held {
+        clean_run += 1
+        rung = max(rung, levels.count(level => level.clean_run <= clean_run) - 1)
+      }
+      :minor => {
+        rung = max(rung - 1, 0)
+        clean_run = 0
+      }
+      :critical => {
+        rung = 0
+        clean_run = 0
+      }
+    }
+  }
+
+  ClerkLevel { assignment, level: levels[rung], clean_run }
+}
+
+fn Model.levels(self) -> List<ClerkLevel> {
+  assignments.filter(a => @items.any(item => item.assignment == a)).map(a => @level(a))
+}
+
+fn Model.queue(self) -> List<QueueEntry> {
+  @items.filter(item => item.is_waiting()).map(item => QueueEntry {
+    item: item.id,
+    assignment: item.assignment,
+    action: item.asked else panic("it's waiting"),
+  })
+}
+
+fn Model.finish(edit self, id: Str, assignment: Assignment) {
+  var ticket = 0
+  for byte in sha256.sha256("seed:{id}")[..8] { ticket = (ticket * 256 + byte) % 10_000 }
+  is_selected = ticket < @level(assignment).level.percent.units
+  @items.push(Item { id, assignment, asked: if is_selected { :check } else { none } })
+}
+
+fn Model.audit(edit self, audited: Int, verdict: Verdict) {
+  @items[audited].verdict = verdict
+  if verdict is not :critical { return }
+
+  assignment = @items[audited].assignment
+  for index in reverse 0..@items.size {
+    edit item = @items[index]
+    if item.assignment != assignment { continue }
+    if index < audited and item.verdict == :clean { break }
+    if item.asked is none and item.verdict is none { item.asked = :recheck }
+  }
+}
+
+type AssignmentIndex = Int where 0 <= it < 3
+
+// An audit's number picks one of the items that it could apply to.
+type Step = finish(AssignmentIndex) | audit_queued(u16, Verdict) | audit_any(u16, Verdict)
+
+fn Model.pick(self, number: u16, is_candidate: fn(Item) -> Bool) -> Int? {
+  var candidates = List<Int>()
+  for index, item in @items {
+    if is_candidate(item) { candidates.push(index) }
+  }
+
+  if candidates.is_empty() { none } else { candidates[Int(number) % candidates.size] }
+}
+
+// Returns the model as the steps leave it.
+fn compare(steps: [Step]) -> Model {
+  var office = Office(Ladder(levels), "seed"), model = Model {}
+  for count, step in steps {
+    match step {
+      :finish(index) => {
+        office.finish("INV-{count}", assignments[index])
+        model.finish("INV-{count}", assignments[index])
+      }
+      :audit_queued(number, verdict) | :audit_any(number, verdict) => {
+        index = model.pick(number, item => if step is :audit_any(_, _) {
+          item.verdict is none
+        } else {
+          item.is_waiting()
+        }) else continue
+
+        office.audit(model.items[index].id, verdict)
+        model.audit(index, verdict)
+      }
+    }
+
+    expect office.levels() == model.levels()
+    expect office.queue() == model.queue()
+  }
+
+  model
+}
+
+test "an office agrees with the model" (steps: List<Step>) { _ = compare(steps) }
+
+// Generated steps are mostly errors, so they seldom reach the light levels or a recall.
+test "an office agrees with the model over long shifts of mostly clean work" {
+  var rng = random.new(2027), recalled = 0, at_lightest = 0
+  for _ in 0..40 {
+    var steps = List<Step>()
+    for _ in 0..250 {
+      verdict: Verdict = match rng.below(16) {
+        0 => :critical
+        1 => :minor
+        else => :clean
+      }
+
+      number = u16(rng.below(1000))
+      steps.push(match rng.below(20) {
+        0 => :audit_any(number, verdict)
+        1..=8 => :audit_queued(number, verdict)
+        else => :finish(rng.below(3))
+      })
+    }
+
+    model = compare(steps)
+    recalled += model.items.count(item => item.asked == :recheck)
+    at_lightest += model.levels().count(row => row.level.name == "few")
+  }
+
+  expect recalled >= 100 and at_lightest >= 10
+}
