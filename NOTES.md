@@ -35,3 +35,7 @@
   accepted and counts like any other.
 - An item has one audit. A second is refused, so a wrong result is corrected in the log itself.
 - An item's id is unique across all clerks and tasks, and finishing it again is refused.
+- Ids, clerks and tasks are compared exactly, so "Ana" and "ana" are two clerks. In a file, the
+  spaces and tabs around a cell are dropped first.
+- A file's columns may come in any order, and their headings in any case. Other columns and blank
+  rows are ignored.

@@ -60,6 +60,11 @@ pub fn Office.audit(edit self, item: Str, verdict: Verdict) {
 // Returns none for an item that hasn't been finished.
 pub fn Office.status(self, item: Str) -> Status? { @status_at(try @places.get(item)) }
 
+// Who finished this item, and on which task.
+pub fn Office.assignment(self, item: Str) -> read Assignment? {
+  @tracks.key_at((try @places.get(item)).track)
+}
+
 fn Office.status_at(self, place: Place) -> Status {
   @tracks.value_at(place.track).statuses[place.position]
 }

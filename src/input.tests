@@ -1,0 +1,91 @@
+const levels_header = "level,percent,clean_run\n"
+const log_header = "event,item,clerk,task,result\n"
+
+fn office_after(log: Str) -> Office {
+  var office = Office(read_ladder("{levels_header}full,100,0\nlight,2.5,1\n"), "cebu")
+  replay(edit office, log)
+  office
+}
+
+fn levels_problem(text: Str) -> Text {
+  _ = read_ladder(text) catch invalid { return invalid.text() }
+  "none"
+}
+
+fn log_problem(text: Str) -> Text {
+  _ = office_after(text) catch invalid { return invalid.text() }
+  "none"
+}
+
+test "levels are read in order" {
+  expect read_ladder("{levels_header}full,100,0\nlight,2.5,40\n").levels == [
+    Level { name: "full", percent: 100, clean_run: 0 },
+    Level { name: "light", percent: 2.5, clean_run: 40 },
+  ]
+}
+
+test "a mistake in the levels is reported with its line" {
+  expect levels_problem("") == "line 1: the header has no column called level"
+  expect levels_problem(levels_header) == "line 1: no level follows the header"
+  expect levels_problem("{levels_header}full,100,0\n\nlight,100,5\n")
+    == "line 4: a level must check a smaller percent than the one before it"
+  expect levels_problem("{levels_header}full,100,0\nlight,2.555,5\n")
+    == "line 3: percent: must be a number with at most 2 decimal places"
+  expect levels_problem("{levels_header}full,100,99999999999999999999\n")
+    == "line 2: clean_run: must be a whole number"
+}
+
+test "a log may be saved by a spreadsheet, with its columns in any order" {
+  office = office_after(
+    "\u{feff}Item, Event,Note,Task,Clerk,Result\r\n"
+      + "a ,finished,rush,totals,\"Peña, Ana\",\r\n"
+      + ",,,,,\r\n"
+      + "b,finished,,totals,\"Peña, Ana\", \r\n"
+      + " a,audited,,,, clean\r\n"
+  )
+  expect office.status("a") == :audited(:clean)
+  expect office.status("b") == :queued(:check)
+  expect office.assignment("b") == Assignment { clerk: "Peña, Ana", task: "totals" }
+}
+
+test "a log needs its header" {
+  expect log_problem(log_header) == "none"
+  expect log_problem(each("", "finished,a,Ana,totals,\n"))
+    == "line 1: the header has no column called event"
+  expect log_problem("event,item,clerk,task,result,Result\nfinished,a,b,c,,\n")
+    == "line 1: two columns have the same name"
+}
+
+fn third_line_problem(line: Str) -> Text {
+  log_problem("{log_header}finished,a,Ana,totals,\n{line}\n")
+}
+
+test "an audit may name the clerk and the task, if they're the item's own" {
+  expect third_line_problem(each("audited,a,Ana,totals,minor", "audited,a,Ana,,minor")) == "none"
+  expect third_line_problem(each("audited,a,Ben,,minor", "audited,a,Ana,vendors,minor"))
+    == "line 3: this item was finished by another clerk or on another task"
+}
+
+test "a mistake in the log is reported with its line" {
+  expect third_line_problem("finished,a,Ben,totals,")
+    == "line 3: this item has already been finished"
+  expect third_line_problem("finished,b,,totals,")
+    == "line 3: a finished item needs an id, a clerk and a task"
+  expect third_line_problem("finished,b,Ana,totals,critical")
+    == "line 3: a result goes on an audited line of its own"
+  expect third_line_problem("audited,a,,,") == "line 3: an audit needs a result"
+  expect third_line_problem("audited,b,,,clean") == "line 3: this item hasn't been finished"
+  expect third_line_problem("audited,a,,,clean\naudited,a,,,critical")
+    == "line 4: this item has already been audited"
+  expect third_line_problem("audited,a,,,bad")
+    == "line 3: result: must be one of the allowed values (clean, minor, critical)"
+  expect third_line_problem("audited,a")
+    == "line 3: a row has a different number of cells than the header"
+}
+
+test "a damaged log is read or refused, and never causes a panic" (position: u8, byte: u8?) {
+  var log = concat([log_header, "finished,a,\"Ana\",totals,\naudited,a,Ana,,critical\n"])
+  index = Int(position) % log.size
+  if byte is some(damage) { log[index] = damage } else { log.truncate(index) }
+  _ = log_problem(log.utf8_lossy())
+}
