@@ -2,7 +2,7 @@
 import csv
 import ./ladder { Ladder, Level }
 import ./office { Assignment, Office }
-import ./track { Verdict }
+import ./status { Verdict }
 
 pub data InvalidLine { line: Int, reason: Text }
 

@@ -4,7 +4,7 @@ import random
 import sha256
 import ./ladder { Ladder, Level }
 import ./office { Assignment, ClerkLevel, Office, QueueEntry }
-import ./track { Action, Verdict }
+import ./status { Action, Verdict }
 
 const levels: List<Level> = [
   Level { name: "full", percent: 100, clean_run: 0 },

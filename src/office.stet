@@ -2,7 +2,8 @@
 // ask it at any time for the clerks' levels and the queue.
 import ./draw { Seed, draw }
 import ./ladder { Ladder, Level }
-import ./track { Action, Status, Track, Verdict }
+import ./status { Action, Status, Verdict }
+import ./track { Track }
 
 // A clerk has a separate level for each task.
 pub data Assignment { clerk: Text, task: Text }
