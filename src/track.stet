@@ -1,6 +1,7 @@
 // One clerk's work on one task, in the order it was done, and the level that it has earned.
 import ./draw { Draw }
 import ./ladder { Ladder, Level }
+import ./rules
 import ./status { Status, Verdict }
 import ./tally { Tally }
 
@@ -21,6 +22,30 @@ pub fn Track.finish(edit self, draw: Draw) {
 // Records the result for the item at this position, whether or not it was queued.
 pub fn Track.audit(edit self, position: Size, verdict: Verdict) {
   require position < @statuses.size and @statuses[position] is not :audited(_)
+
+  claim @ladder == old @ladder and @statuses.size == (old @statuses).size
+  claim @statuses[position] == :audited(verdict)
+
+  // A critical error recalls exactly the items that the rule names, and nothing else changes.
+  claim every other in 0..@statuses.size {
+    if other != position {
+      if verdict is :critical and rules.is_recalled(old @statuses, position, other) {
+        @statuses[other] == :queued(:recheck)
+      } else {
+        @statuses[other] == (old @statuses)[other]
+      }
+    }
+  }
+
+  // After a critical error, every item that's left unchecked has a clean audit between it and that
+  // error to vouch for it.
+  claim if verdict is :critical {
+    every other in 0..@statuses.size {
+      if @statuses[other] is :unchecked {
+        any between in other..position { @statuses[between] is :audited(:clean) }
+      }
+    }
+  }
 
   first_changed = if verdict is :critical { recall_start(@statuses, position) } else { position }
   @tally.unsettle_from(@ladder, @statuses, first_changed)
