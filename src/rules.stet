@@ -1,6 +1,33 @@
 // The rules for one clerk on one task, stated for proofs. Nothing here runs, and it shares no
 // function with the code that's proved to follow it.
+import ./ladder { Level }
 import ./status { Status }
+
+pub spec data Earned { rung: Int, clean_run: Int }
+
+pub spec fn none_queued(statuses: [Status]) -> Bool {
+  every status in statuses { status is not :queued(_) }
+}
+
+// The level and the clean run that these items have earned, taken in the order they were done.
+pub spec fn earned(levels: [Level], statuses: [Status]) -> Earned {
+  claim 0 <= result.rung < max(levels.size, 1) and result.clean_run >= 0
+
+  latest = statuses.last() else return Earned { rung: 0, clean_run: 0 }
+  earlier = statuses[..statuses.size - 1]
+  before = earned(levels, earlier)
+  match latest {
+    :audited(:critical) => Earned { rung: 0, clean_run: 0 }
+    :audited(:minor) => Earned { rung: max(before.rung - 1, 0), clean_run: 0 }
+    :audited(:clean) if none_queued(earlier) => {
+      next = before.rung + 1
+      clean_run = before.clean_run + 1
+      reaches_next = next < levels.size and clean_run >= levels[next].clean_run
+      Earned { rung: if reaches_next { next } else { before.rung }, clean_run }
+    }
+    :audited(:clean) | :queued(_) | :unchecked => before
+  }
+}
 
 // Whether a critical error in the item at `faulty` recalls the item at `other`. No clean audit lies
 // between them if `other` is the later one, so all later unchecked work is recalled.

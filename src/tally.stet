@@ -1,5 +1,6 @@
 // Keeps a track's level and clean run up to date without going through all its items at each event.
 import ./ladder { Ladder }
+import ./rules
 import ./status { Status }
 
 // `rung` is the index of the clerk's level in the ladder, so 0 is full checking.
@@ -12,6 +13,31 @@ pub type Tally {
   unsettled_drop: Int = 0,                    // the rungs that errors in the other items cost
 }
 
+pub spec fn Standing.is_earned_by(self, ladder: Ladder, statuses: [Status]) -> Bool {
+  earned = rules.earned(ladder.levels, statuses)
+  @rung == earned.rung and @clean_run == earned.clean_run
+}
+
+pub spec fn Tally.settled(self) -> Int { @standings.size - 1 }
+
+// Whether the standings are right for the settled items, however many of them there are so far.
+pub spec fn Tally.has_standings_for(self, ladder: Ladder, statuses: [Status]) -> Bool {
+  0 <= @settled() <= statuses.size
+    and rules.none_queued(statuses[..@settled()])
+    and every count in 0..@standings.size {
+      @standings[count].is_earned_by(ladder, statuses[..count])
+    }
+}
+
+pub spec fn Tally.matches(self, ladder: Ladder, statuses: [Status]) -> Bool {
+  @has_standings_for(ladder, statuses)
+    and @unsettled_drop == statuses[@settled()..].sum(status => rungs_lost(ladder, status))
+}
+
+pub spec fn Tally.is_current(self, ladder: Ladder, statuses: [Status]) -> Bool {
+  @matches(ladder, statuses) and (@settled() == statuses.size or statuses[@settled()] is :queued(_))
+}
+
 pub fn Tally.new() -> Tally { Tally {} }
 
 pub fn Tally.standing(self) -> Standing { @standings[@settled_count()].dropped(@unsettled_drop) }
@@ -20,7 +46,12 @@ fn Tally.settled_count(self) -> Int { @standings.size - 1 }
 
 // Counts items toward the standing until it comes to a queued one.
 pub fn Tally.settle(edit self, ladder: Ladder, statuses: [Status]) {
+  proved require @matches(ladder, statuses)
+  claim @is_current(ladder, statuses)
+
   while statuses.get(@settled_count()) is some(status) and status is not :queued(_) {
+    invariant @matches(ladder, statuses)
+
     @standings.push(@standings[@settled_count()].after(ladder, status))
     @unsettled_drop -= rungs_lost(ladder, status)
   }
@@ -28,7 +59,12 @@ pub fn Tally.settle(edit self, ladder: Ladder, statuses: [Status]) {
 
 // Undoes `settle` for the items from `position` on, so that they can be changed.
 pub fn Tally.unsettle_from(edit self, ladder: Ladder, statuses: [Status], position: Size) {
+  proved require @matches(ladder, statuses)
+  claim @matches(ladder, statuses) and @settled() <= position
+
   while @settled_count() > position {
+    invariant @matches(ladder, statuses)
+
     _ = @standings.pop()
     @unsettled_drop += rungs_lost(ladder, statuses[@settled_count()])
   }
@@ -37,6 +73,26 @@ pub fn Tally.unsettle_from(edit self, ladder: Ladder, statuses: [Status], positi
 // Charges the error, if any, that an audit found in an unsettled item.
 pub fn Tally.charge(edit self, ladder: Ladder, status: Status) {
   @unsettled_drop += rungs_lost(ladder, status)
+}
+
+// Past a queued item only errors count, so they can be added up in any order.
+pub proof fn standing_is_earned(tally: Tally, ladder: Ladder, statuses: [Status]) {
+  require tally.is_current(ladder, statuses)
+  claim tally.standing().is_earned_by(ladder, statuses)
+
+  only_errors_count(ladder, statuses, tally.settled(), statuses.size)
+}
+
+proof fn only_errors_count(ladder: Ladder, statuses: [Status], gap: Int, end: Int) {
+  require 0 <= gap <= end <= statuses.size and (gap == end or statuses[gap] is :queued(_))
+
+  spec drop = statuses[gap..end].sum(status => rungs_lost(ladder, status))
+  spec before = rules.earned(ladder.levels, statuses[..gap])
+  spec after = rules.earned(ladder.levels, statuses[..end])
+  claim after.rung == max(before.rung - drop, 0)
+  claim after.clean_run == if drop == 0 { before.clean_run } else { 0 }
+
+  if gap < end { only_errors_count(ladder, statuses, gap, end - 1) }
 }
 
 fn rungs_lost(ladder: Ladder, status: Status) -> Size {

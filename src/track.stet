@@ -6,12 +6,23 @@ import ./status { Status, Verdict }
 import ./tally { Tally }
 
 pub type Track { pub readonly ladder: Ladder, pub readonly statuses: List<Status>, tally: Tally }
+  claim @tally.is_current(@ladder, @statuses)
 
 pub fn Track.new(take ladder: Ladder) -> Track { Track { ladder, statuses: [], tally: Tally() } }
 
-pub fn Track.level(self) -> read Level { @ladder.levels[@tally.standing().rung] }
+pub fn Track.level(self) -> read Level {
+  claim result == @ladder.levels[rules.earned(@ladder.levels, @statuses).rung]
 
-pub fn Track.clean_run(self) -> Size { @tally.standing().clean_run }
+  proof tally.standing_is_earned(@tally, @ladder, @statuses)
+  @ladder.levels[@tally.standing().rung]
+}
+
+pub fn Track.clean_run(self) -> Size {
+  claim result == rules.earned(@ladder.levels, @statuses).clean_run
+
+  proof tally.standing_is_earned(@tally, @ladder, @statuses)
+  @tally.standing().clean_run
+}
 
 // Adds a finished item. It's queued if its draw is below the percent that the clerk's level checks.
 pub fn Track.finish(edit self, draw: Draw) {
