@@ -26,8 +26,16 @@ InvalidLevel is Shown {
 
 // Levels that have been validated. A level's index in `levels` is its rung.
 pub type Ladder { pub readonly levels: List<Level> } where levels.size > 0
+  claim @levels[0].percent == 100 and @levels[0].clean_run == 0
+  claim every rung in 1..@levels.size {
+    0 < @levels[rung].percent < @levels[rung - 1].percent
+      and @levels[rung].clean_run > @levels[rung - 1].clean_run
+      and @levels[rung].clean_run > 0
+  }
 
 pub fn Ladder.new(take levels: List<Level>) -> Ladder {
+  claim if succeeds { result.levels == old levels }
+
   if levels.is_empty() { fail InvalidLevel { index: 0, flaw: :no_full_checking } }
   for index, level in levels {
     if find_flaw(level, levels[..index]) is some(flaw) { fail InvalidLevel { index, flaw } }

@@ -1,6 +1,6 @@
 // The rules for one clerk on one task, stated for proofs. Nothing here runs, and it shares no
 // function with the code that's proved to follow it.
-import ./ladder { Level }
+import ./ladder { Ladder, Level }
 import ./status { Status }
 
 pub spec data Earned { rung: Int, clean_run: Int }
@@ -36,4 +36,35 @@ pub spec fn is_recalled(statuses: [Status], faulty: Int, other: Int) -> Bool {
 
   statuses[other] is :unchecked
     and every between in other + 1..faulty { statuses[between] is not :audited(:clean) }
+}
+
+// Nobody is on lighter checking without the evidence for it. Take the work after any critical error
+// (or from the start) and before any audit that's still out (or to the end). It holds as many clean
+// audits as the clerk's level needs, and as many as the run that they're credited with.
+pub proof fn trust_needs_evidence(ladder: Ladder, statuses: [Status], start: Int, end: Int) {
+  require 0 <= start <= statuses.size and 0 <= end <= statuses.size
+  require start == 0 or statuses[start - 1] is :audited(:critical)
+  require end == statuses.size or statuses[end] is :queued(_)
+
+  spec standing = earned(ladder.levels, statuses)
+  spec evidence = statuses[start..max(start, end)].count(status => status is :audited(:clean))
+  claim evidence >= ladder.levels[standing.rung].clean_run
+  claim evidence >= standing.clean_run
+
+  last = statuses.size - 1
+  if start <= last {
+    trust_needs_evidence(ladder, statuses[..last], start, min(end, last))
+  }
+}
+
+// Nobody is held back without cause: a run that's long enough for a level has reached it.
+pub proof fn a_long_enough_run_promotes(ladder: Ladder, statuses: [Status]) {
+  spec standing = earned(ladder.levels, statuses)
+  claim if ladder.levels.get(standing.rung + 1) is some(next) {
+    standing.clean_run < next.clean_run
+  }
+
+  if statuses.size > 0 {
+    a_long_enough_run_promotes(ladder, statuses[..statuses.size - 1])
+  }
 }

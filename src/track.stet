@@ -26,6 +26,15 @@ pub fn Track.clean_run(self) -> Size {
 
 // Adds a finished item. It's queued if its draw is below the percent that the clerk's level checks.
 pub fn Track.finish(edit self, draw: Draw) {
+  spec levels = (old @ladder).levels
+  spec rung = rules.earned(levels, old @statuses).rung
+  spec is_selected = draw < levels[rung].percent
+  claim @ladder == old @ladder
+  claim @statuses == old @statuses + [if is_selected { :queued(:check) } else { :unchecked }]
+
+  // At full checking, no item goes unchecked.
+  claim if rung == 0 { @statuses.last() == :queued(:check) }
+
   @statuses.push(if draw < @level().percent { :queued(:check) } else { :unchecked })
   @tally.settle(@ladder, @statuses)
 }
