@@ -2,6 +2,7 @@
 // ask it at any time for the clerks' levels and the queue.
 import ./draw { Seed, draw }
 import ./ladder { Ladder, Level }
+import ./rules
 import ./status { Action, Status, Verdict }
 import ./track { Track }
 
@@ -32,11 +33,67 @@ pub type Office {
   tracks: Map<Assignment, Track> = Map(),
   places: Map<Text, Place> = Map(),
 }
+  claim every _, track in @tracks { track.ladder == @ladder }
+  claim every _, place in @places {
+    place.track < @tracks.size and place.position < @tracks.value_at(place.track).statuses.size
+  }
+
+  // No two items share a status.
+  claim every item, place in @places {
+    every other, other_place in @places { item == other or place != other_place }
+  }
+
+// The statuses of a clerk's items on a task, in the order they were done.
+spec fn Office.history(self, assignment: Assignment) -> [Status] {
+  if @tracks.get(assignment) is some(track) { track.statuses } else { [] }
+}
+
+spec fn Office.earned_level(self, assignment: Assignment) -> Level {
+  @ladder.levels[rules.earned(@ladder.levels, @history(assignment)).rung]
+}
+
+// Whether a critical error in the item `faulty` recalls the item `other`.
+spec fn Office.recalls(self, faulty: Str, other: Str) -> Bool {
+  @places.get(faulty) is some(faulty_place)
+    and @places.get(other) is some(other_place)
+    and @assignment(faulty) is some(assignment)
+    and @assignment(other) == assignment
+    and rules.is_recalled(@history(assignment), faulty_place.position, other_place.position)
+}
 
 pub fn Office.new(take ladder: Ladder, take seed: Seed) -> Office { Office { ladder, seed } }
 
 // Records a finished item, and queues it if it's selected.
 pub fn Office.finish(edit self, item: Str, assignment: Assignment) {
+  spec before = old self
+  spec has_blank = item.is_blank() or assignment.clerk.is_blank() or assignment.task.is_blank()
+  claim fails == (has_blank or before.status(item) is not none)
+  claim if fails { identical(self, before) }
+  claim @ladder == before.ladder and @seed == before.seed
+
+  // The item goes at the end of its clerk's work, and only its draw and their level select it.
+  claim if succeeds {
+    is_selected = draw(@seed, item) < before.earned_level(assignment).percent
+    status: Status = if is_selected { :queued(:check) } else { :unchecked }
+    @status(item) == status
+      and @assignment(item) == assignment
+      and @places[item].position == before.history(assignment).size
+      and @history(assignment) == before.history(assignment) + [status]
+  }
+
+  claim every other: Text { other == item or @status(other) == before.status(other) }
+  claim every other: Text {
+    other == item or @places.get(other) == before.places.get(other)
+  }
+
+  claim every other: Text {
+    other == item or @assignment(other) == before.assignment(other)
+  }
+
+  claim every other: Assignment {
+    other == assignment or @history(other) == before.history(other)
+  }
+
   if item.is_blank() or assignment.clerk.is_blank() or assignment.task.is_blank() {
     fail Refusal.blank_name
   }
@@ -52,6 +109,27 @@ pub fn Office.finish(edit self, item: Str, assignment: Assignment) {
 
 // Records an audit's result, however late it is, and whether or not the item was in the queue.
 pub fn Office.audit(edit self, item: Str, verdict: Verdict) {
+  spec before = old self
+  claim fails == (before.status(item) is none | some(:audited(_)))
+  claim if fails { identical(self, before) }
+  claim identical(self, Office { ..before, tracks: @tracks })
+  claim if succeeds { @status(item) == :audited(verdict) }
+
+  // The only other items that change are those that a critical error recalls.
+  claim if succeeds {
+    every other: Text {
+      if other != item {
+        is_recalled = verdict is :critical and before.recalls(item, other)
+        @status(other) == if is_recalled { :queued(:recheck) } else { before.status(other) }
+      }
+    }
+  }
+
+  claim every other: Text { @assignment(other) == before.assignment(other) }
+  claim every other: Assignment {
+    before.assignment(item) == other or @history(other) == before.history(other)
+  }
+
   place = @places.get(item) else fail Refusal.not_finished
   if @status_at(place) is :audited(_) { fail Refusal.already_audited }
 
@@ -72,6 +150,16 @@ fn Office.status_at(self, place: Place) -> Status {
 
 // Each clerk's level on each task that they've worked on, sorted by clerk and then by task.
 pub fn Office.levels(self) -> List<ClerkLevel> {
+  claim result.size == @tracks.size
+  claim every assignment, _ in @tracks {
+    any row in result { row.assignment == assignment }
+  }
+
+  claim every row in result {
+    row.level == @earned_level(row.assignment)
+      and row.clean_run == rules.earned(@ladder.levels, @history(row.assignment)).clean_run
+  }
+
   var levels = @tracks.map((assignment, track) => ClerkLevel {
     assignment,
     level: track.level(),
@@ -84,6 +172,22 @@ pub fn Office.levels(self) -> List<ClerkLevel> {
 
 // The items to check or recheck. The oldest work comes first, since it holds back the clean runs.
 pub fn Office.queue(self) -> List<QueueEntry> {
+  // No item is in the queue twice.
+  claim every later in 0..result.size {
+    every earlier in 0..later { result[earlier].item != result[later].item }
+  }
+
+  // The queue has all the items that are waiting for an audit, and no others.
+  claim every item: Text {
+    if @status(item) is some(:queued(_)) {
+      any entry in result { entry.item == item }
+    }
+  }
+
+  claim every entry in result {
+    @status(entry.item) == :queued(entry.action) and @assignment(entry.item) == entry.assignment
+  }
+
   @places.filter_map((item, place) => {
     :queued(action) = @status_at(place) else return none
     QueueEntry { item, assignment: @tracks.key_at(place.track), action }
