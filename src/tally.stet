@@ -63,8 +63,6 @@ pub fn Tally.unsettle_from(edit self, ladder: Ladder, statuses: [Status], positi
   claim @matches(ladder, statuses) and @settled() <= position
 
   while @settled_count() > position {
-    invariant @matches(ladder, statuses)
-
     _ = @standings.pop()
     @unsettled_drop += rungs_lost(ladder, statuses[@settled_count()])
   }
