@@ -61,7 +61,12 @@ spec fn Office.recalls(self, faulty: Str, other: Str) -> Bool {
     and rules.is_recalled(@history(assignment), faulty_place.position, other_place.position)
 }
 
-pub fn Office.new(take ladder: Ladder, take seed: Seed) -> Office { Office { ladder, seed } }
+pub fn Office.new(take ladder: Ladder, take seed: Seed) -> Office {
+  claim result.ladder == old ladder and result.seed == old seed
+  claim result.tracks.is_empty() and result.places.is_empty()
+
+  Office { ladder, seed }
+}
 
 // Records a finished item, and queues it if it's selected.
 pub fn Office.finish(edit self, item: Str, assignment: Assignment) {
@@ -126,6 +131,10 @@ pub fn Office.audit(edit self, item: Str, verdict: Verdict) {
   }
 
   claim every other: Text { @assignment(other) == before.assignment(other) }
+  claim every assignment: Assignment {
+    @history(assignment).size == before.history(assignment).size
+  }
+
   claim every other: Assignment {
     before.assignment(item) == other or @history(other) == before.history(other)
   }
