@@ -39,3 +39,4 @@
   spaces and tabs around a cell are dropped first.
 - A file's columns may come in any order, and their headings in any case. Other columns and blank
   rows are ignored.
+- In the command's output, a cell that a spreadsheet would run as a formula starts with an added `'`.
