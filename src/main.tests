@@ -1,4 +1,6 @@
 // These tests run the real main on a simulated machine.
+import sha256
+import shlex
 import server/scenarios { CommandResult, run_command, start_command, write_file }
 
 with scenarios
@@ -49,6 +51,63 @@ test "the levels and the queue, before and after a late critical error" {
       `d,"Uy, Ben",totals,check`,
       "c,Ana,totals,recheck",
     ])
+  })
+}
+
+// Promotes Ana to 12.5 percent, has her finish the items 1 to 40, and lists those in the queue.
+fn sampled_with(seed: Str) -> Text {
+  var text = "event,item,clerk,task,result\nfinished,a,Ana,totals,\naudited,a,,,clean\n"
+  for item in 1..=40 { text.add("finished,{item},Ana,totals,\n") }
+  write_file("log.csv", text)
+
+  outcome = run_command(shlex.join(["queue", "levels.csv", "log.csv", "--seed={seed}"]))
+  expect outcome.exit_code == 0
+  outcome.stdout.lines()[1..].map(line => line.trim_suffix(",Ana,totals,check")).join(" ")
+}
+
+// These were worked out with another implementation of SHA-256.
+test "the seed decides the sample, down to its case and its spaces" {
+  with_tool(() => {
+    expect sampled_with("cebu") == "2 6 10 12 24 34"
+    expect sampled_with("mactan") == "4 23 26"
+    expect sampled_with("Cebu") == "1 5 31 36"
+    expect sampled_with(" cebu ") == "3 10 14 20 26 29 34 39"
+    expect sampled_with("Niño 2027") == "10 33"
+  })
+}
+
+// A command line can't hold a NUL.
+type SeedArgument = Text where not it.is_blank() and not it.has(0)
+
+test "any seed selects the items that the README's formula gives" (seed: SeedArgument) {
+  var selected = List<Text>()
+  for item in 1..=40 {
+    var ticket = 0
+    for byte in sha256.sha256("{seed}:{item}")[..8] { ticket = (ticket * 256 + byte) % 10_000 }
+    if ticket < 1250 { selected.push("{item}") }
+  }
+
+  with_tool(() => { expect sampled_with(seed) == selected.join(" ") })
+}
+
+test "the seed also decides the levels, since a sampled item holds back a run" {
+  with_tool(() => {
+    write_file(
+      "log.csv",
+      """
+        event,item,clerk,task,result
+        finished,a,Ana,totals,
+        audited,a,,,clean
+        finished,4,Ana,totals,
+        finished,b,Ana,totals,
+        audited,b,,,clean
+        """,
+    )
+    header = "clerk,task,level,percent,clean_run"
+    expect run_command("levels levels.csv log.csv --seed cebu")
+      == printed([header, "Ana,totals,reduced,12.5,2"])
+    expect run_command("levels levels.csv log.csv --seed mactan")
+      == printed([header, "Ana,totals,reduced,12.5,1"])
   })
 }
 
