@@ -52,7 +52,22 @@ fn report_error(exit_code: u8, message: Str) -> u8 {
   io.report(exit_code, "sampling: {system.unquoted_line(message)}")
 }
 
+// Fails if any of the report was lost.
+fn print_report(output: Str) {
+  claim if succeeds { io.printed() == output.bytes }
+  claim if succeeds { Stdout.flush returned :done }
+
+  io.with_stdout(add => add(output))
+}
+
 fn main() -> u8 {
+  // It exits with 0 only once the whole report is written, and with 3 if that failed.
+  claim if result == 0 {
+    any run(_) returned output { print_report(output) returned _ }
+  }
+
+  claim (result == 3) == (print_report failed _)
+
   command = cli.read<Command>("sampling") catch e { return cli.report(e) }
   output = run(command) catch failure {
     return match failure {
@@ -61,7 +76,7 @@ fn main() -> u8 {
     }
   }
 
-  io.with_stdout(add => add(output)) catch e {
+  print_report(output) catch e {
     return report_error(3, "the output is incomplete: {e.text()}")
   }
 
