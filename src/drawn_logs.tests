@@ -1,0 +1,178 @@
+// Writes drawn events to a log in a drawn layout, and checks that reading it has the same effect as
+// telling an office of each event directly. The CSV is written by hand, and not by the csv library.
+import random
+import ./input { InvalidLine }
+import ./ladder { Ladder, Level }
+import ./office { Assignment, Office }
+import ./status { Verdict }
+
+type Column = event | item | clerk | task | result | note
+
+data Layout {
+  shuffle: u16,  // seeds the order of the columns
+  has_note: Bool,
+  has_capitals: Bool,
+  has_padding: Bool,
+  quotes_everything: Bool,
+  has_crlf: Bool,
+  has_byte_order_mark: Bool,
+  has_last_line_ending: Bool,
+}
+
+fn Layout.columns(self) -> List<Column> {
+  var columns = Column.all.filter(column => @has_note or column != :note)
+  var rng = random.new(@shuffle)
+  rng.shuffle(edit columns)
+  columns
+}
+
+fn Layout.cell(self, value: Str) -> Text {
+  padded = if @has_padding { " {value}\t" } else { "{value}" }
+  needs_quotes = @quotes_everything or value.has(',') or value.has('"') or value.has('\n')
+  if needs_quotes { `"` + padded.replace(`"`, `""`) + `"` } else { padded }
+}
+
+fn Layout.row(self, value_in: fn(Column) -> Text) -> Text {
+  @columns().map(column => @cell(value_in(column))).join(",")
+}
+
+fn Layout.file(self, rows: [Text]) -> Text {
+  ending = if @has_crlf { "\r\n" } else { "\n" }
+  header = @row(column => if @has_capitals { column.name.upper_ascii() } else { column.name })
+  var text: Text = if @has_byte_order_mark { "\u{feff}{header}" } else { header }
+  for row in rows { text.add("{ending}{row}") }
+  if @has_last_line_ending { text.add(ending) }
+  text
+}
+
+// Some of these differ only in case, and some could be mistaken for a comment or a header.
+table Name  | value: Str {
+  plain     | "Ana"
+  lowercase | "ana"
+  comma     | "Peña, Ana"
+  quoted    | `5" disk`
+  two_lines | "Uy\nBen"
+  comment   | "#7"
+  heading   | "event"
+}
+
+// An audit's number picks one of the items that haven't been audited.
+data Audit { number: u8, verdict: Verdict, names_clerk: Bool, names_task: Bool }
+
+type Line = finished(clerk: Name, task: Name, note: Name?) | audited(Audit) | cleared | empty
+
+fn new_office() -> Office {
+  levels: List<Level> = [
+    Level { name: "full", percent: 100, clean_run: 0 },
+    Level { name: "light", percent: 30, clean_run: 1 },
+  ]
+  Office(Ladder(levels), "seed")
+}
+
+// The rows written so far, and an office that was told of the same events.
+type Log { layout: Layout, office: Office, rows: List<Text> = [], items: List<Text> = [] }
+
+fn Log.add_finished(edit self, assignment: Assignment, note: Str) {
+  item = "{Name.all[@items.size % Name.all.size].value} {@items.size / Name.all.size}"
+  @office.finish(item, assignment)
+  @items.push(item)
+  @rows.push(@layout.row(column => match column {
+    :event => "finished"
+    :item => item
+    :clerk => assignment.clerk
+    :task => assignment.task
+    :result => ""
+    :note => note
+  }))
+}
+
+fn Log.add_audited(edit self, audit: Audit) {
+  candidates = @items.filter(item => @office.status(item) is not some(:audited(_)))
+  if candidates.is_empty() { return }
+
+  item = candidates[Int(audit.number) % candidates.size]
+  assignment = copy @office.assignment(item) else panic("it was finished")
+  @office.audit(item, audit.verdict)
+  @rows.push(@layout.row(column => match column {
+    :event => "audited"
+    :item => item
+    :clerk => if audit.names_clerk { assignment.clerk } else { "" }
+    :task => if audit.names_task { assignment.task } else { "" }
+    :result => audit.verdict.name
+    :note => ""
+  }))
+}
+
+fn write_log(layout: Layout, lines: [Line]) -> Log {
+  var log = Log { layout, office: new_office() }
+  for line in lines {
+    match line {
+      :finished(clerk, task, note) =>
+        log.add_finished(Assignment { clerk: clerk.value, task: task.value }, note?.value else "")
+      :audited(audit) => log.add_audited(audit)
+      :cleared => log.rows.push(layout.row(_ => ""))
+      :empty => log.rows.push("")
+    }
+  }
+
+  log
+}
+
+fn Log.expect_same_as(self, office: Office) {
+  for item in @items {
+    expect office.status(item) == @office.status(item)
+    expect office.assignment(item) == @office.assignment(item)
+  }
+
+  expect office.levels() == @office.levels()
+  expect office.queue() == @office.queue()
+}
+
+fn Log.expect_to_read_back(self) {
+  var office = new_office()
+  input.replay(edit office, @layout.file(@rows))
+  @expect_same_as(office)
+}
+
+test "each line of a drawn log reaches the office" (layout: Layout, lines: List<Line>) {
+  write_log(layout, lines).expect_to_read_back()
+}
+
+test "no line is lost, whichever column comes first or last" (layout: Layout) {
+  lines: List<Line> = [
+    :finished(:plain, :plain, none),
+    :finished(:plain, :plain, none),
+    :cleared,
+    :audited(Audit { number: 0, verdict: :critical, names_clerk: false, names_task: false }),
+  ]
+
+  var ends = Set<(Column, Column)>(), shuffled = Layout { ..layout, has_note: true }
+  while ends.size < 6 * 5 {
+    shuffled.shuffle = shuffled.shuffle +% 1
+    columns = shuffled.columns()
+    if ends.has((columns[0], columns[5])) { continue }
+
+    ends.add((columns[0], columns[5]))
+    write_log(shuffled, lines).expect_to_read_back()
+  }
+}
+
+test "a row with one cell filled is refused at its line, and the lines before it stay applied" (
+  layout: Layout,
+  lines: List<Line>,
+  filled: Column,
+  name: Name,
+) {
+  log = write_log(Layout { ..layout, has_note: layout.has_note or filled == :note }, lines)
+  stray_row = log.layout.row(column => if column == filled { name.value } else { "" })
+  stray_line = 2 + log.rows.sum(row => 1 + row.count("\n"))
+
+  var office = new_office()
+  input.replay(edit office, log.layout.file(log.rows + [stray_row])) catch invalid {
+    expect invalid.line == stray_line
+    log.expect_same_as(office)
+    return
+  }
+
+  panic("the row was skipped")
+}
