@@ -38,5 +38,5 @@
 - Ids, clerks and tasks are compared exactly, so "Ana" and "ana" are two clerks. In a file, the
   spaces and tabs around a cell are dropped first.
 - A file's columns may come in any order, and their headings in any case. Other columns and blank
-  rows are ignored.
+  rows are ignored. A row is blank only if all its cells are, so one with just a note is refused.
 - In the command's output, a cell that a spreadsheet would run as a formula starts with an added `'`.

@@ -1,7 +1,7 @@
 // Writes drawn events to a log in a drawn layout, and checks that reading it has the same effect as
 // telling an office of each event directly. The CSV is written by hand, and not by the csv library.
 import random
-import ./input { InvalidLine }
+import ./input
 import ./ladder { Ladder, Level }
 import ./office { Assignment, Office }
 import ./status { Verdict }

@@ -1,32 +1,31 @@
 // Reads the quality lead's two CSV files: the levels and the log.
-import csv
-import ./ladder { Ladder, Level }
+import ./ladder { Ladder, Level, Percent }
 import ./office { Assignment, Office }
+import ./sheet { InvalidLine, Sheet }
 import ./status { Verdict }
 
-pub data InvalidLine { line: Int, reason: Text }
-
-InvalidLine is Shown {
-  fn text(self) -> Text { "line {@line}: {@reason}" }
-}
-
-data LevelRow { level: Text, percent: ladder.Percent, clean_run: Int }
-LevelRow is csv.Csv
-
+type Whole = Decimal(0)  // A spreadsheet may save 2 as 2.0, which isn't an Int's text.
 type Event = finished | audited
 
-data LogRow { event: Event, item: Text, clerk: Text, task: Text, result: Verdict? }
-LogRow is csv.Csv
+data LogColumns { event: Size, item: Size, clerk: Size, task: Size, result: Size }
+data LogRow { event: Event, item: Str, clerk: Str, task: Str, result: Verdict? }
 
 pub fn read_ladder(text: Str) -> Ladder {
-  var levels = List<Level>(), lines = List<Int>()
-  each_row<LevelRow>(text, (line, row) => {
-    levels.push(Level { name: row.level, percent: row.percent, clean_run: row.clean_run })
-    lines.push(line)
-  })
+  var rows = Sheet(text), levels = List<Level>(), lines = List<Int>()
+  name_column = rows.column("level")
+  percent_column = rows.column("percent")
+  run_column = rows.column("clean_run")
+  while rows.next() {
+    percent = read_number<Percent>(rows.cell(percent_column))
+      else fail bad_cell(rows, "percent", "a number with at most 2 decimal places")
+    clean_run = read_number<Whole>(rows.cell(run_column))?.units
+      else fail bad_cell(rows, "clean_run", "a whole number")
+    levels.push(Level { name: rows.cell(name_column), percent, clean_run })
+    lines.push(rows.line())
+  }
 
   if levels.is_empty() {
-    fail InvalidLine { line: 1, reason: "no level follows the header" }
+    fail InvalidLine { line: rows.header_line, reason: "no level follows the header" }
   }
 
   Ladder(levels) catch invalid {
@@ -34,12 +33,44 @@ pub fn read_ladder(text: Str) -> Ladder {
   }
 }
 
+// `read` alone would also take an exponent, as in 1e1.
+fn read_number<D: Decimal>(cell: Str) -> D? {
+  if cell.has('e') or cell.has('E') { none } else { D.read(cell) }
+}
+
 // Tells the office of each event in the log. If a line is refused, the ones before it stay applied.
 pub fn replay(edit office: Office, log: Str) {
-  each_row<LogRow>(log, (line, row) => {
-    if find_mistake(office, row) is some(reason) { fail InvalidLine { line, reason } }
-    apply(edit office, row) catch refusal { fail InvalidLine { line, reason: refusal.message } }
-  })
+  var rows = Sheet(log)
+  columns = LogColumns {
+    event: rows.column("event"),
+    item: rows.column("item"),
+    clerk: rows.column("clerk"),
+    task: rows.column("task"),
+    result: rows.column("result"),
+  }
+
+  while rows.next() {
+    row = read_log_row(rows, columns)
+    if find_mistake(office, row) is some(reason) { fail rows.mistake(reason) }
+    apply(edit office, row) catch refusal { fail rows.mistake(refusal.message) }
+  }
+}
+
+fn read_log_row(rows: Sheet, columns: LogColumns) -> LogRow {
+  event = Event.from_name(rows.cell(columns.event))
+    else fail bad_cell(rows, "event", "one of the allowed values (finished, audited)")
+  result = Verdict.from_name(rows.cell(columns.result))
+  if result is none and rows.cell(columns.result) != "" {
+    fail bad_cell(rows, "result", "one of the allowed values (clean, minor, critical)")
+  }
+
+  LogRow {
+    event,
+    item: rows.cell(columns.item),
+    clerk: rows.cell(columns.clerk),
+    task: rows.cell(columns.task),
+    result,
+  }
 }
 
 fn find_mistake(office: Office, row: LogRow) -> Str? {
@@ -65,32 +96,7 @@ fn apply(edit office: Office, row: LogRow) {
   }
 }
 
-fn each_row<Row: csv.Csv + Owned>(text: Str, handle: fn(Int, Row) fails InvalidLine) {
-  {
-    var reader = csv.named_reader(text, ',')
-    reader.rename_columns(name => name.trim().lower_ascii())
-
-    // Without this, a file that lacks its header could lose its only line and pass as empty.
-    for name in csv.column_names<Row>() {
-      if not reader.names.has(name) {
-        fail InvalidLine { line: 1, reason: "the header has no column called {name}" }
-      }
-    }
-
-    while reader.next() {
-      // A spreadsheet saves a cleared row as a line of commas.
-      if reader.row.all(cell => cell.is_blank()) { continue }
-      handle(reader.line, reader.decode<Row>(csv.RecordOptions { trim_cells: true }))
-    }
-  } catch failure {
-    fail match failure {
-      InvalidLine(invalid) => invalid
-      csv.ParseError(e) => InvalidLine { line: e.line, reason: "{e.kind.message()}" }
-      csv.RecordError(e) => InvalidLine { line: e.line, reason: cell_problem(e) }
-    }
-  }
-}
-
-fn cell_problem(e: csv.RecordError) -> Text {
-  if e.hint == "" { "{e.column}: {e.message}" } else { "{e.column}: {e.message} ({e.hint})" }
+fn bad_cell(rows: Sheet, column: Str, expected: Str) -> InvalidLine {
+  is_empty = rows.cell(rows.column(column)) == ""
+  rows.mistake("{column}: {if is_empty { "is empty, but " } else { "" }}must be {expected}")
 }

@@ -24,13 +24,22 @@ test "levels are read in order" {
   ]
 }
 
+test "a number may have zeros after its point, but is never rounded" {
+  expect read_ladder("{levels_header}full,100.000,0.0\nlight,.50,2.00\n").levels[1]
+    == Level { name: "light", percent: 0.5, clean_run: 2 }
+  expect levels_problem("{levels_header}full,100,0\nlight,10,{each("2.5", "2e0")}\n")
+    == "line 3: clean_run: must be a whole number"
+}
+
 test "a mistake in the levels is reported with its line" {
   expect levels_problem("") == "line 1: the header has no column called level"
   expect levels_problem(levels_header) == "line 1: no level follows the header"
   expect levels_problem("{levels_header}full,100,0\n\nlight,100,5\n")
     == "line 4: a level must check a smaller percent than the one before it"
-  expect levels_problem("{levels_header}full,100,0\nlight,2.555,5\n")
+  expect levels_problem("{levels_header}full,100,0\nlight,{each("2.555", "1e1", "1E1", "10%")},5\n")
     == "line 3: percent: must be a number with at most 2 decimal places"
+  expect levels_problem("{levels_header}full,100,\n")
+    == "line 2: clean_run: is empty, but must be a whole number"
   expect levels_problem("{levels_header}full,100,99999999999999999999\n")
     == "line 2: clean_run: must be a whole number"
 }
@@ -56,6 +65,23 @@ test "a log needs its header" {
     == "line 1: two columns have the same name"
 }
 
+test "a blank row is ignored, whatever its width and wherever it is" {
+  blank = each(" \t", ",", ",,,,", ", ,,,,,,", `""`)
+  office = office_after("{blank}\n{log_header}{blank}\nfinished,a,Ana,totals,\n{blank}")
+  expect office.status("a") == :queued(:check)
+  expect levels_problem("{blank}\n{levels_header}{blank}\nfull,100,0\n{blank}") == "none"
+}
+
+test "other columns are ignored, even if they have the same name" {
+  office = office_after("note,note,Note,,,{log_header}1,2,3,4,5,finished,a,Ana,totals,\n")
+  expect office.assignment("a") == Assignment { clerk: "Ana", task: "totals" }
+}
+
+test "a mistake in a header that follows blank rows is reported with its own line" {
+  expect log_problem("\n\nevent,item\n") == "line 3: the header has no column called clerk"
+  expect levels_problem("\n\n{levels_header}") == "line 3: no level follows the header"
+}
+
 fn third_line_problem(line: Str) -> Text {
   log_problem("{log_header}finished,a,Ana,totals,\n{line}\n")
 }
@@ -79,8 +105,14 @@ test "a mistake in the log is reported with its line" {
     == "line 4: this item has already been audited"
   expect third_line_problem("audited,a,,,bad")
     == "line 3: result: must be one of the allowed values (clean, minor, critical)"
-  expect third_line_problem("audited,a")
+  expect third_line_problem("Finished,b,Ana,totals,")
+    == "line 3: event: must be one of the allowed values (finished, audited)"
+  expect third_line_problem(",b,Ana,totals,")
+    == "line 3: event: is empty, but must be one of the allowed values (finished, audited)"
+  expect third_line_problem(each("audited,a", "audited,a,,,clean,", "finished,b,Uy, Ben,totals,"))
     == "line 3: a row has a different number of cells than the header"
+  expect third_line_problem(`finished,5" disk,Ana,totals,`)
+    == "line 3: an unquoted cell contains a quote"
 }
 
 test "a damaged log is read or refused, and never causes a panic" (position: u8, byte: u8?) {

@@ -9,6 +9,7 @@ import ./draw { Seed }
 import ./input
 import ./office { Office }
 import ./report
+import ./sheet { InvalidLine }
 
 type Command =
   | levels(Inputs)  // print each clerk's level on each task
@@ -23,7 +24,7 @@ data Inputs {
 Command is cli.Cli
 Inputs is cli.Cli { levels as "LEVELS", log as "LOG", seed as "--seed SEED" }
 
-data InvalidFile { path: Text, problem: input.InvalidLine }
+data InvalidFile { path: Text, problem: InvalidLine }
 
 fn load(inputs: Inputs) -> Office {
   levels = io.read_text(inputs.levels.path())
