@@ -38,8 +38,35 @@ fn read_number<D: Decimal>(cell: Str) -> D? {
   if cell.has('e') or cell.has('E') { none } else { D.read(cell) }
 }
 
+spec fn events_told() -> Int { Office.finish.calls.size + Office.audit.calls.size }
+
+// Whether the log's event with this index, counting from 0, has this value under this heading.
+spec fn event_has(log: Str, index: Int, heading: Str, value: Str) -> Bool {
+  rows = sheet.rows_of(log)
+  0 <= index < rows.size - 1 and sheet.has_cell(rows[0], rows[index + 1], heading, value)
+}
+
 // Tells the office of each event in the log. If a line is refused, the ones before it stay applied.
 pub fn replay(edit office: Office, log: Str) {
+  // No row is lost: the office accepts an event for each one after the header that isn't blank.
+  claim if succeeds { events_told() == sheet.rows_of(log).size - 1 }
+  claim if succeeds { Office.finish never failed and Office.audit never failed }
+
+  // The events come in the order of the rows, and each says what its row does.
+  claim before Office.finish(_, item, assignment) {
+    event_has(log, events_told(), "event", "finished")
+      and event_has(log, events_told(), "item", item)
+      and event_has(log, events_told(), "clerk", assignment.clerk)
+      and event_has(log, events_told(), "task", assignment.task)
+      and event_has(log, events_told(), "result", "")
+  }
+
+  claim before Office.audit(_, item, verdict) {
+    event_has(log, events_told(), "event", "audited")
+      and event_has(log, events_told(), "item", item)
+      and event_has(log, events_told(), "result", verdict.name)
+  }
+
   var rows = Sheet(log)
   columns = LogColumns {
     event: rows.column("event"),
@@ -50,6 +77,9 @@ pub fn replay(edit office: Office, log: Str) {
   }
 
   while rows.next() {
+    invariant events_told() < sheet.rows_of(log).size
+    invariant rows.rows_left() == sheet.rows_of(log)[events_told() + 1..]
+
     row = read_log_row(rows, columns)
     if find_mistake(office, row) is some(reason) { fail rows.mistake(reason) }
     apply(edit office, row) catch refusal { fail rows.mistake(refusal.message) }
