@@ -26,7 +26,21 @@ Inputs is cli.Cli { levels as "LEVELS", log as "LOG", seed as "--seed SEED" }
 
 data InvalidFile { path: Text, problem: InvalidLine }
 
+spec fn was_read(file: cli.File, contents: Str) -> Bool {
+  any io.read_text(path, _) returned text { path == file.path() and text == contents }
+}
+
 fn load(inputs: Inputs) -> Office {
+  // The office gets the seed and the two files that the command line names.
+  claim before Office.new(ladder, seed) {
+    seed == inputs.seed and any input.read_ladder(text) returned parsed {
+      parsed == ladder and was_read(inputs.levels, text)
+    }
+  }
+
+  claim before input.replay(_, log) { was_read(inputs.log, log) }
+  claim if succeeds { input.replay.calls.size == 1 and input.replay never failed }
+
   levels = io.read_text(inputs.levels.path())
   ladder = input.read_ladder(levels) catch problem {
     fail InvalidFile { path: "{inputs.levels.path()}", problem }
