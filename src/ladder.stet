@@ -33,7 +33,22 @@ pub type Ladder { pub readonly levels: List<Level> } where levels.size > 0
       and @levels[rung].clean_run > 0
   }
 
+// Full checking comes first. Each level has a name of its own, checks something, and is lighter and
+// takes a longer run than the one before it.
+spec fn is_valid(levels: [Level]) -> Bool {
+  levels.size > 0
+    and levels[0].percent == 100
+    and levels[0].clean_run == 0
+    and (every level in levels { not level.name.is_blank() and level.percent > 0 })
+    and every later in 1..levels.size {
+      levels[later].percent < levels[later - 1].percent
+        and levels[later].clean_run > levels[later - 1].clean_run
+        and every earlier in 0..later { levels[earlier].name != levels[later].name }
+    }
+}
+
 pub fn Ladder.new(take levels: List<Level>) -> Ladder {
+  claim succeeds == is_valid(old levels)
   claim if succeeds { result.levels == old levels }
 
   if levels.is_empty() { fail InvalidLevel { index: 0, flaw: :no_full_checking } }

@@ -40,3 +40,7 @@ test "each level has a name of its own" {
   expect flaw_after_half(" ", 10, 3) == :blank_name
   expect flaw_after_half("full", 10, 3) == :repeated_name
 }
+
+test "a refusal counts the levels from 1" {
+  expect "{InvalidLevel { index: 1, flaw: :blank_name }}" == "level 2: a level needs a name"
+}
