@@ -48,6 +48,9 @@ spec fn Office.history(self, assignment: Assignment) -> [Status] {
   if @tracks.get(assignment) is some(track) { track.statuses } else { [] }
 }
 
+// How many items, of any clerk, were finished before this one.
+spec fn Office.work_order(self, item: Str) -> Int { @places.position(item) else -1 }
+
 spec fn Office.earned_level(self, assignment: Assignment) -> Level {
   @ladder.levels[rules.earned(@ladder.levels, @history(assignment)).rung]
 }
@@ -84,6 +87,19 @@ pub fn Office.finish(edit self, item: Str, assignment: Assignment) {
       and @assignment(item) == assignment
       and @places[item].position == before.history(assignment).size
       and @history(assignment) == before.history(assignment) + [status]
+  }
+
+  claim if succeeds {
+    @work_order(item) == before.places.size and @places.size == before.places.size + 1
+  }
+
+  // At full checking, no item goes unchecked.
+  claim if succeeds and before.earned_level(assignment).percent == 100 {
+    @status(item) == :queued(:check)
+  }
+
+  claim every other: Text {
+    other == item or @work_order(other) == before.work_order(other)
   }
 
   claim every other: Text { other == item or @status(other) == before.status(other) }
@@ -146,7 +162,15 @@ pub fn Office.audit(edit self, item: Str, verdict: Verdict) {
 }
 
 // Returns none for an item that hasn't been finished.
-pub fn Office.status(self, item: Str) -> Status? { @status_at(try @places.get(item)) }
+pub fn Office.status(self, item: Str) -> Status? {
+  // The other claims rely on this: it's the status that counts toward the clerk's level.
+  claim (result is not none) == @places.has(item)
+  claim if result is some(status) {
+    @assignment(item) is some(assignment) and status == @history(assignment)[@places[item].position]
+  }
+
+  @status_at(try @places.get(item))
+}
 
 // Who finished this item, and on which task.
 pub fn Office.assignment(self, item: Str) -> read Assignment? {
@@ -167,6 +191,13 @@ pub fn Office.levels(self) -> List<ClerkLevel> {
   claim every row in result {
     row.level == @earned_level(row.assignment)
       and row.clean_run == rules.earned(@ladder.levels, @history(row.assignment)).clean_run
+  }
+
+  // It's sorted, and no clerk has two rows for a task.
+  claim every later in 1..result.size {
+    first = result[later - 1].assignment
+    second = result[later].assignment
+    first.clerk < second.clerk or (first.clerk == second.clerk and first.task < second.task)
   }
 
   var levels = @tracks.map((assignment, track) => ClerkLevel {
@@ -195,6 +226,10 @@ pub fn Office.queue(self) -> List<QueueEntry> {
 
   claim every entry in result {
     @status(entry.item) == :queued(entry.action) and @assignment(entry.item) == entry.assignment
+  }
+
+  claim every later in 1..result.size {
+    @work_order(result[later - 1].item) < @work_order(result[later].item)
   }
 
   @places.filter_map((item, place) => {
