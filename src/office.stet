@@ -146,6 +146,11 @@ pub fn Office.audit(edit self, item: Str, verdict: Verdict) {
     }
   }
 
+  // Whatever a recall covers, no other item leaves the queue, and no result is overwritten.
+  claim every other: Text {
+    other == item or before.status(other) == :unchecked or @status(other) == before.status(other)
+  }
+
   claim every other: Text { @assignment(other) == before.assignment(other) }
   claim every assignment: Assignment {
     @history(assignment).size == before.history(assignment).size

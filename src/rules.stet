@@ -68,3 +68,77 @@ pub proof fn a_long_enough_run_promotes(ladder: Ladder, statuses: [Status]) {
     a_long_enough_run_promotes(ladder, statuses[..statuses.size - 1])
   }
 }
+
+// A run is exactly the clean audits after the last error and before the oldest audit that's out.
+pub proof fn a_run_counts_returned_audits(
+  levels: [Level],
+  statuses: [Status],
+  start: Int,
+  end: Int,
+) {
+  require 0 <= start <= statuses.size and 0 <= end <= statuses.size
+  require start == 0 or statuses[start - 1] is :audited(:minor) | :audited(:critical)
+  require every at in start..statuses.size {
+    statuses[at] is not :audited(:minor) | :audited(:critical)
+  }
+
+  require none_queued(statuses[..end]) and (end == statuses.size or statuses[end] is :queued(_))
+
+  claim earned(levels, statuses).clean_run
+    == statuses[start..max(start, end)].count(status => status is :audited(:clean))
+
+  last = statuses.size - 1
+  if start <= last {
+    a_run_counts_returned_audits(levels, statuses[..last], start, min(end, last))
+  }
+}
+
+// A slow audit shields nobody. While the item at `gap` is still out, a minor error in the later one
+// at `faulty` costs a level and the run at once. trust_needs_evidence covers a critical one.
+pub proof fn an_error_never_waits(
+  levels: [Level],
+  before: [Status],
+  after: [Status],
+  gap: Int,
+  faulty: Int,
+) {
+  require 0 <= gap < faulty < before.size and after.size == before.size
+  require before[gap] is :queued(_)
+  require before[faulty] is not :audited(_) and after[faulty] is :audited(:minor)
+  require every at in 0..before.size { at == faulty or after[at] == before[at] }
+
+  claim earned(levels, after).rung == max(earned(levels, before).rung - 1, 0)
+  claim earned(levels, after).clean_run == 0
+
+  last = before.size - 1
+  if faulty < last {
+    an_error_never_waits(levels, before[..last], after[..last], gap, faulty)
+  } else {
+    prove after[..last] == before[..last]
+  }
+}
+
+// Whether an item with the status `worse` reflects no better on its clerk than one with `better`.
+// An error isn't always worse than an audit that's still out, since it releases the clean audits
+// behind it (question 2 in NOTES.md).
+spec fn is_no_better(worse: Status, better: Status) -> Bool {
+  worse == better
+    or better is :audited(:clean)
+    or (worse is :queued(_) and better is :unchecked)
+    or (worse is :audited(:critical) and better is :audited(:minor))
+}
+
+// A mistake never pays, and a clean audit never costs. However many results are made worse, and
+// however many items are recalled, the clerk's level is no lighter and their run is no longer.
+pub proof fn worse_work_never_earns_more(levels: [Level], worse: [Status], better: [Status]) {
+  require worse.size == better.size
+  require every at in 0..worse.size { is_no_better(worse[at], better[at]) }
+
+  claim earned(levels, worse).rung <= earned(levels, better).rung
+  claim earned(levels, worse).clean_run <= earned(levels, better).clean_run
+
+  last = worse.size - 1
+  if last >= 0 {
+    worse_work_never_earns_more(levels, worse[..last], better[..last])
+  }
+}
