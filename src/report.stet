@@ -1,34 +1,98 @@
 // Writes an office's levels and its queue as CSV.
 import csv
-import ./office { Office }
+import ./ladder { Percent }
+import ./office { ClerkLevel, Office, QueueEntry }
+
+const levels_header: List<Text> = ["clerk", "task", "level", "percent", "clean_run"]
+const queue_header: List<Text> = ["item", "clerk", "task", "action"]
+
+// Whether `text` reads back as exactly these rows, and has nothing that would run as a formula.
+spec fn shows(text: Str, rows: [List<Text>]) -> Bool {
+  csv.is_written_table(text, rows, ',', true) and csv.is_formula_free(text)
+}
+
+spec fn levels_table(rows: [ClerkLevel]) -> List<List<Text>> {
+  [levels_header] + rows.map(row => [
+    row.assignment.clerk,
+    row.assignment.task,
+    row.level.name,
+    percent_text(row.level.percent),
+    "{row.clean_run}",
+  ])
+}
+
+spec fn queue_table(entries: [QueueEntry]) -> List<List<Text>> {
+  [queue_header] + entries.map(entry => [
+    entry.item,
+    entry.assignment.clerk,
+    entry.assignment.task,
+    entry.action.name,
+  ])
+}
 
 pub fn levels(office: Office) -> Text {
-  var sheet = new_sheet(["clerk", "task", "level", "percent", "clean_run"])
-  for row in office.levels() {
-    sheet.write_row([
+  claim shows(result, levels_table(office.levels()))
+
+  var table = Table(levels_header)
+  rows = office.levels()
+  for index, row in rows {
+    invariant table.rows == levels_table(rows[..index])
+
+    table.add_row([
       row.assignment.clerk,
       row.assignment.task,
       row.level.name,
-      row.level.percent.text().without_trailing_zeros(),
+      percent_text(row.level.percent),
       "{row.clean_run}",
     ])
   }
 
-  sheet.take_text()
+  table.into_text()
 }
 
 pub fn queue(office: Office) -> Text {
-  var sheet = new_sheet(["item", "clerk", "task", "action"])
-  for entry in office.queue() {
-    sheet.write_row([entry.item, entry.assignment.clerk, entry.assignment.task, entry.action.name])
+  claim shows(result, queue_table(office.queue()))
+
+  var table = Table(queue_header)
+  entries = office.queue()
+  for index, entry in entries {
+    invariant table.rows == queue_table(entries[..index])
+
+    table.add_row([entry.item, entry.assignment.clerk, entry.assignment.task, entry.action.name])
   }
 
-  sheet.take_text()
+  table.into_text()
 }
 
+fn percent_text(percent: Percent) -> Text { percent.text().without_trailing_zeros() }
+
+type Table { writer: csv.Writer, rows: ProofOnly<List<List<Text>>> }
+  claim @writer.escapes_formulas() and @writer.separator_byte() == ','
+  claim csv.is_written_table(@writer.pending_text(), @rows, ',', true)
+
 // Ids come from invoices, so a spreadsheet mustn't run one as a formula.
-fn new_sheet(header: [Text]) -> csv.Writer {
-  var sheet = csv.Writer.for_people(',', line_ending: :lf)
-  sheet.write_row(header)
-  sheet
+fn Table.new(header: [Text]) -> Table {
+  proved require header.size > 0
+  claim result.rows == [header]
+
+  var table = Table { writer: csv.Writer.for_people(',', line_ending: :lf), rows: proof_only([]) }
+  table.add_row(header)
+  table
+}
+
+fn Table.add_row(edit self, cells: [Text]) {
+  proved require cells.size > 0
+  claim @rows == old @rows + [cells]
+
+  spec before = @writer.pending_text()
+  @writer.write_row(cells)
+  @rows = proof_only(@rows + [cells])
+  proof csv.written_table_grows(@writer.pending_text(), before, @rows, @rows.size - 1, @writer)
+}
+
+fn Table.into_text(take self) -> Text {
+  claim shows(result, (old self).rows)
+
+  var writer = take @writer
+  writer.take_text()
 }
