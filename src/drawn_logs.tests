@@ -2,7 +2,7 @@
 // telling an office of each event directly. The CSV is written by hand, and not by the csv library.
 import random
 import ./input
-import ./ladder { Ladder, Level }
+import ./ladder { Ladder, Level, Percent }
 import ./office { Assignment, Office }
 import ./status { Verdict }
 
@@ -175,4 +175,30 @@ test "a row with one cell filled is refused at its line, and the lines before it
   }
 
   panic("the row was skipped")
+}
+
+// Each step down the ladder takes this much more than the least that it could.
+data Gap { hundredths: u8, clean_audits: u16 }
+type Gaps = List<Gap> where it.size <= 20
+
+test "each line of drawn levels reaches the ladder" (layout: Layout, gaps: Gaps) {
+  var levels: List<Level> = [Level { name: "full", percent: 100, clean_run: 0 }]
+  for index, gap in gaps {
+    levels.push(Level {
+      name: "{Name.all[index % Name.all.size].value} {index}",
+      percent: Percent.units(levels[index].percent.units - 1 - gap.hundredths),
+      clean_run: levels[index].clean_run + 1 + gap.clean_audits,
+    })
+  }
+
+  var order = [0, 1, 2, 3], rng = random.new(layout.shuffle)
+  rng.shuffle(edit order)
+  var rows: List<List<Text>> = [["Level", "percent", "CLEAN_RUN", "note"]]
+  for level in levels {
+    rows.push([level.name, "{level.percent}", "{level.clean_run}", ""])
+    rows.push(["", "", "", ""])
+  }
+
+  lines = rows.map(row => order.map(column => layout.cell(row[column])).join(","))
+  expect input.read_ladder(lines.join("\n")).levels == levels
 }
