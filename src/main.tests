@@ -29,6 +29,28 @@ fn run_report(command: Str) -> CommandResult {
 
 fn printed(lines: [Str]) -> CommandResult { CommandResult { stdout: lines.join("\n") + "\n" } }
 
+const example_levels: [u8] = embed "../example/levels.csv"
+const example_log: [u8] = embed "../example/log.csv"
+
+test "the README's example prints what the README shows" {
+  with_tool(() => {
+    write_file("levels.csv", example_levels)
+    write_file("log.csv", example_log)
+    expect run_report("levels") == printed([
+      "clerk,task,level,percent,clean_run",
+      "Ana,totals,full,100,0",
+      "Ana,vendors,full,100,0",
+      "Ben,totals,reduced,25,2",
+    ])
+    expect run_report("queue") == printed([
+      "item,clerk,task,action",
+      "INV-103,Ana,totals,recheck",
+      "INV-106,Ana,totals,recheck",
+      "INV-108,Ana,vendors,check",
+    ])
+  })
+}
+
 test "the levels and the queue, before and after a late critical error" {
   with_tool(() => {
     expect run_report("levels") == printed([
@@ -139,8 +161,19 @@ test "a wrong command line or a file that can't be read exits with 2" {
   with_tool(() => {
     expect run_command("queue levels.csv log.csv").exit_code == 2
     expect run_command("queue levels.csv log.csv --seed=").exit_code == 2
+    expect run_command("queue levels.csv log.csv --seed=' '").exit_code == 2
     expect run_command("queue levels.csv x --seed cebu")
       == CommandResult { exit_code: 2, stderr: "sampling: x: no such file or folder\n" }
+  })
+}
+
+// Read as if it were UTF-8, Windows' "Peña" would be another clerk.
+test "a file that isn't UTF-8 exits with 2" {
+  with_tool(() => {
+    file = each("levels.csv", "log.csv")
+    write_file(file, concat(["Pe", [0xf1], "a"]))
+    expect run_report("queue")
+      == CommandResult { exit_code: 2, stderr: "sampling: {file}: it isn't UTF-8 text\n" }
   })
 }
 
