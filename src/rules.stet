@@ -113,8 +113,6 @@ pub proof fn an_error_never_waits(
   last = before.size - 1
   if faulty < last {
     an_error_never_waits(levels, before[..last], after[..last], gap, faulty)
-  } else {
-    prove after[..last] == before[..last]
   }
 }
 
