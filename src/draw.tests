@@ -6,6 +6,16 @@ test "a draw follows the published formula" {
   expect draw("cebu", "Niño 7") == 57.29
 }
 
+test "a draw takes the seed and the id exactly as they are" (seed: Seed, item: Text) {
+  id = each(item, " {item} ", "{item}:{item}".repeat(40))
+  var ticket = 0
+  for byte in sha256.sha256(concat([seed, ":", id]))[..8] {
+    ticket = (ticket * 256 + byte) % 10_000
+  }
+
+  expect draw(seed, id).units == ticket
+}
+
 test "consecutive ids are drawn evenly" {
   var tenths = [0; 10]
   for number in 0..10_000 { tenths[draw("cebu", "INV-{number}").units / 1000] += 1 }

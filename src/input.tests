@@ -92,6 +92,12 @@ test "an audit may name the clerk and the task, if they're the item's own" {
     == "line 3: this item was finished by another clerk or on another task"
 }
 
+test "an audit's item, clerk and task have to match in case" {
+  expect third_line_problem("audited,A,,,minor") == "line 3: this item hasn't been finished"
+  expect third_line_problem(each("audited,a,ana,,minor", "audited,a,,Totals,minor"))
+    == "line 3: this item was finished by another clerk or on another task"
+}
+
 test "a mistake in the log is reported with its line" {
   expect third_line_problem("finished,a,Ben,totals,")
     == "line 3: this item has already been finished"
