@@ -57,7 +57,8 @@ A recall looks through all the clerk's items that it could cover, so a great man
 are slower: 100,000 critical errors in a row on one task take about 45 seconds.
 
 It exits with 1 for a mistake in a file, and names the line; with 2 for a wrong command line or a
-file that it can't read as UTF-8; and with 3 if its output couldn't be written.
+file that it can't read as UTF-8; and with 3 if a report couldn't be written in full. If the reader
+of a pipe goes away, as `| head` does, it exits quietly with 141.
 
 ## The library
 
@@ -81,28 +82,62 @@ test "a clean audit earns lighter checking" {
 }
 ```
 
-src/input.stet reads the two CSV files, and src/report.stet writes the two reports.
+src/input.stet reads the two CSV files, with src/sheet.stet, and src/report.stet writes the two
+reports.
 
 ## What's proved
 
-These hold for every sequence of events that an `Office` accepts. src/rules.stet states the rules.
+The proofs take the claims of Stet's own libraries, such as its CSV parser and writer, as given.
+They cover the calls that return, and say nothing of time or memory.
+
+**The office.** These hold for every sequence of events that an `Office` accepts. src/rules.stet
+states the rules.
 
 - A clerk's level and run are those that the table above gives for their items, taken in the order
-  the work was done. An audit that's still out holds back the clean ones after it, but not an error.
+  the work was done. The run is exactly the clean audits after their last error and before their
+  oldest item in the queue.
+- An audit that's still out holds back the clean ones after it, but not an error.
 - A clerk on a lighter level has at least as many clean audits as it needs, all after their last
   critical error and before their oldest item in the queue.
+- With the same work behind them, a clerk is never on a lighter level for an error than for a clean
+  audit. An error can still end a wait, and so release a promotion (question 2 in NOTES.md).
 - A critical error recalls every unchecked item since that clerk's previous clean audit on the task.
   No audit changes any other item.
 - No item is in the queue twice. The queue has exactly the items that were sampled or recalled and
-  haven't been audited.
+  haven't been audited, oldest first.
+- The levels have one row for each clerk on each of their tasks, sorted by clerk and then by task.
 - Only the seed, the item's id and the clerk's level decide whether it's sampled. At full checking,
-  every item is.
+  every item is. The formula itself is only tested.
 - An event changes nothing for another clerk or another task, and a refused one changes nothing.
+- An event is refused only for a blank name, an item that's finished or audited twice, or an audit
+  of an item that isn't finished. A list of levels is accepted exactly when it follows the rules
+  above and each level has a name of its own. Which message a refusal gets is only tested.
+
+**The log.** If a log is accepted, each row after the header that isn't wholly blank became one
+call of `finish` or `audit`, in order, with the cells under the right headings, and none of those
+calls was refused. That a good log is accepted is only tested.
+
+**The reports.** Each reads back as its header and exactly the office's rows, in order, and no cell
+would run as a formula. How a percent is spelled is only tested.
+
+**The command.** The office is made with the seed that was given and the levels that were read from
+LEVELS, and the text of LOG is replayed once. A report run exits with 0 only after the whole report
+was written and flushed, and with 3 exactly when writing it failed. That a good run succeeds, how the
+command line is parsed and that the right report is made from that office are only tested.
 
 ## What's only tested
 
-Reading and writing CSV, the command, which levels are refused, the order of the two reports, the
-sampling formula and how evenly it selects are only tested. The whole library is also compared with
-a slow, separate model on generated logs. Indexes and sums are checked at run time.
+- The sampling formula, against known answers and on drawn seeds and ids, and how evenly it selects.
+- Reading the levels file, and the refusal of an audit that names the wrong clerk or task.
+- That good files are accepted, on drawn logs and levels with their columns in any order.
+- The messages and their line numbers, and the exit codes 1, 2 and 141.
+
+Besides the proofs, the library is compared with a slow, separate model on drawn events. Scripts run
+the built program on a million items, and with output that can't be written or is cut short.
+
+## What's checked at run time
+
+Indexes, sums and a few `require` lines are checked as the program runs, wherever the compiler
+doesn't prove them. It isn't proved that none of those checks can fail.
 
 NOTES.md lists the questions that the spec left open, and how they were decided.
