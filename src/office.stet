@@ -1,10 +1,11 @@
 // The library's front door. Tell an Office of each finished item and each audit as it happens, and
 // ask it at any time for the clerks' levels and the queue.
+import cost
 import ./draw { Seed, draw }
 import ./ladder { Ladder, Level }
 import ./rules
 import ./status { Action, Status, Verdict }
-import ./track { Track }
+import ./track { Track, unchecked_count }
 
 // A clerk has a separate level for each task.
 pub data Assignment { clerk: Text, task: Text }
@@ -158,6 +159,12 @@ pub fn Office.audit(edit self, item: Str, verdict: Verdict) {
 
   claim every other: Assignment {
     before.assignment(item) == other or @history(other) == before.history(other)
+  }
+
+  // However long the log is, only the items that an audit recalls add to its work.
+  claim if before.assignment(item) is some(assignment) {
+    recalled = unchecked_count(before.history(assignment)) - unchecked_count(@history(assignment))
+    cost.steps() <= 7500 * (3 + recalled) + item.size
   }
 
   place = @places.get(item) else fail Refusal.not_finished

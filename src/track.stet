@@ -1,4 +1,5 @@
 // One clerk's work on one task, in the order it was done, and the level that it has earned.
+import cost
 import ./draw { Draw }
 import ./ladder { Ladder, Level }
 import ./rules
@@ -35,9 +36,14 @@ pub fn Track.finish(edit self, draw: Draw) {
   // At full checking, no item goes unchecked.
   claim if rung == 0 { @statuses.last() == :queued(:check) }
 
+  // A long history doesn't slow it down.
+  claim cost.steps() <= 7500
+
   @statuses.push(if draw < @level().percent { :queued(:check) } else { :unchecked })
   @tally.settle(@ladder, @statuses)
 }
+
+pub spec fn unchecked_count(statuses: [Status]) -> Int { statuses.count_of(:unchecked) }
 
 // Records the result for the item at this position, whether or not it was queued.
 pub fn Track.audit(edit self, position: Size, verdict: Verdict) {
@@ -66,6 +72,9 @@ pub fn Track.audit(edit self, position: Size, verdict: Verdict) {
       }
     }
   }
+
+  // However long the clerk's history is, only the items that an audit recalls add to its work.
+  claim cost.steps() <= 7500 * (2 + unchecked_count(old @statuses) - unchecked_count(@statuses))
 
   first_changed = if verdict is :critical { recall_start(@statuses, position) } else { position }
   @tally.unsettle_from(@ladder, @statuses, first_changed)
