@@ -52,9 +52,8 @@ The run carries on through a promotion, so above, `light` takes five clean audit
 seed that the clerks can't guess.
 
 Each run replays the whole log, so keep the same seed and levels for as long as you keep the log.
-Changing either decides afresh which past items were sampled. A million items take a few seconds.
-A recall looks through all the clerk's items that it could cover, so a great many over one backlog
-are slower: 100,000 critical errors in a row on one task take about 45 seconds.
+Changing either decides afresh which past items were sampled. A million items take a few seconds,
+however late their audits come.
 
 It exits with 1 for a mistake in a file, and names the line; with 2 for a wrong command line or a
 file that it can't read as UTF-8; and with 3 if a report couldn't be written in full. If the reader
@@ -88,7 +87,7 @@ reports.
 ## What's proved
 
 The proofs take the claims of Stet's own libraries, such as its CSV parser and writer, as given.
-They cover the calls that return, and say nothing of time or memory.
+They cover the calls that return, and say nothing of memory.
 
 **The office.** These hold for every sequence of events that an `Office` accepts. src/rules.stet
 states the rules.
@@ -112,6 +111,8 @@ states the rules.
 - An event is refused only for a blank name, an item that's finished or audited twice, or an audit
   of an item that isn't finished. A list of levels is accepted exactly when it follows the rules
   above and each level has a name of its own. Which message a refusal gets is only tested.
+- An audit's work has a fixed limit, however long the log is, plus a fixed amount for each item that
+  it recalls. That's in Stet's count of steps. The speed of the rest is only tested.
 
 **The log.** If a log is accepted, each row after the header that isn't wholly blank became one
 call of `finish` or `audit`, in order, with the cells under the right headings, and none of those
@@ -133,7 +134,8 @@ command line is parsed and that the right report is made from that office are on
 - The messages and their line numbers, and the exit codes 1, 2 and 141.
 
 Besides the proofs, the library is compared with a slow, separate model on drawn events. Scripts run
-the built program on a million items, and with output that can't be written or is cut short.
+the built program on a million items, on one clerk's long history, and with output that can't be
+written or is cut short.
 
 ## What's checked at run time
 

@@ -152,3 +152,21 @@ test "an office agrees with the model over long shifts of mostly clean work" {
 
   expect recalled >= 100 and at_lightest >= 10
 }
+
+// The shifts above are too short to need more than a few nodes of a tally.
+test "an office agrees with the model when audits reach far back in one clerk's history" {
+  var rng = random.new(each(0..4)), steps = List<Step>()
+  for _ in 0..300 { steps.append([:finish(0), :audit_queued(0, :clean)]) }
+  for _ in 0..200 {
+    verdict: Verdict = match rng.below(40) {
+      0 => :critical
+      1..=3 => :minor
+      else => :clean
+    }
+
+    steps.append([:audit_any(u16(rng.below(1000)), verdict), :finish(0)])
+    for _ in 0..rng.below(4) { steps.push(:audit_queued(u16(rng.below(1000)), :clean)) }
+  }
+
+  expect compare(steps).items.count(item => item.asked == :recheck) > 16
+}

@@ -1,115 +1,120 @@
-// Keeps a track's level and clean run up to date without going through all its items at each event.
+// Keeps the summary of a track's items up to date. It's a balanced tree of summaries, so changing
+// an item, however old, takes one path through the tree and not a pass over the clerk's history.
+import cost
 import ./ladder { Ladder }
-import ./rules
 import ./status { Status }
+import ./summary { Summary }
 
-// `rung` is the index of the clerk's level in the ladder, so 0 is full checking.
-pub data Standing { rung: Size = 0, clean_run: Size = 0 }
+// Short stretches are summed up item by item, which takes far less memory than a node for each.
+const block_size = 16
 
-// The items before the first queued one are "settled". A clean run stops there, but an error
-// further on counts at once.
-pub type Tally {
-  standings: List<Standing> = [Standing {}],  // the standing after 0, 1, 2… settled items
-  unsettled_drop: Int = 0,                    // the rungs that errors in the other items cost
-}
+pub type Tally { pub readonly summary: Summary, parts: Parts }
 
-pub spec fn Standing.is_earned_by(self, ladder: Ladder, statuses: [Status]) -> Bool {
-  earned = rules.earned(ladder.levels, statuses)
-  @rung == earned.rung and @clean_run == earned.clean_run
-}
-
-pub spec fn Tally.settled(self) -> Int { @standings.size - 1 }
-
-// Whether the standings are right for the settled items, however many of them there are so far.
-pub spec fn Tally.has_standings_for(self, ladder: Ladder, statuses: [Status]) -> Bool {
-  0 <= @settled() <= statuses.size
-    and rules.none_queued(statuses[..@settled()])
-    and every count in 0..@standings.size {
-      @standings[count].is_earned_by(ladder, statuses[..count])
-    }
-}
+type Parts = block | split(earlier: Tally, later: Tally)
 
 pub spec fn Tally.matches(self, ladder: Ladder, statuses: [Status]) -> Bool {
-  @has_standings_for(ladder, statuses)
-    and @unsettled_drop == statuses[@settled()..].sum(status => rungs_lost(ladder, status))
+  @summary.describes(ladder, statuses) and @parts_match(ladder, statuses)
 }
 
-pub spec fn Tally.is_current(self, ladder: Ladder, statuses: [Status]) -> Bool {
-  @matches(ladder, statuses) and (@settled() == statuses.size or statuses[@settled()] is :queued(_))
+// The earlier part is always full and at least as tall as the later, which limits the tree's
+// height.
+spec fn Tally.parts_match(self, ladder: Ladder, statuses: [Status]) -> Bool {
+  :split(earlier, later) = @parts else return statuses.size <= block_size
+
+  earlier.size() < statuses.size <= 2 * earlier.size()
+    and earlier.size() == block_size * (1 << earlier.height())
+    and later.height() <= earlier.height()
+    and earlier.matches(ladder, statuses[..earlier.size()])
+    and later.matches(ladder, statuses[earlier.size()..])
 }
 
-pub fn Tally.new() -> Tally { Tally {} }
+spec fn Tally.height(self) -> Int {
+  claim result >= 0
 
-pub fn Tally.standing(self) -> Standing { @standings[@settled_count()].dropped(@unsettled_drop) }
+  if @parts is :split(earlier, _) { earlier.height() + 1 } else { 0 }
+}
 
-fn Tally.settled_count(self) -> Int { @standings.size - 1 }
+pub fn Tally.new() -> Tally { Tally { summary: Summary {}, parts: :block } }
 
-// Counts items toward the standing until it comes to a queued one.
-pub fn Tally.settle(edit self, ladder: Ladder, statuses: [Status]) {
-  proved require @matches(ladder, statuses)
-  claim @is_current(ladder, statuses)
+fn Tally.size(self) -> Size { @summary.size }
 
-  while statuses.get(@settled_count()) is some(status) and status is not :queued(_) {
-    invariant @matches(ladder, statuses)
+// Counts the last of `statuses`, which has just been added.
+pub fn Tally.count_newest(edit self, ladder: Ladder, statuses: [Status]) {
+  proved require statuses.size > 0 and @matches(ladder, statuses[..statuses.size - 1])
+  claim @matches(ladder, statuses)
+  claim cost.steps() <= 2500 + 75 * @height()
+  decreases statuses.size
 
-    @standings.push(@standings[@settled_count()].after(ladder, status))
-    @unsettled_drop -= rungs_lost(ladder, status)
+  if @is_full() {
+    earlier = replace(edit self, Tally())
+    later = Tally { summary: Summary.of(ladder, statuses[earlier.size()..]), parts: :block }
+    @parts = :split(earlier, later)
+  } else if edit @parts is :split(earlier, later) {
+    later.count_newest(ladder, statuses[earlier.size()..])
+  }
+
+  @refresh(ladder, statuses)
+}
+
+fn Tally.is_full(self) -> Bool {
+  match @parts {
+    :block => @size() == block_size
+    :split(earlier, later) => later.size() == earlier.size()
   }
 }
 
-// Undoes `settle` for the items from `position` on, so that they can be changed.
-pub fn Tally.unsettle_from(edit self, ladder: Ladder, statuses: [Status], position: Size) {
-  proved require @matches(ladder, statuses)
-  claim @matches(ladder, statuses) and @settled() <= position
+// Changes an item's status, and counts it again.
+pub fn Tally.set(
+  edit self,
+  ladder: Ladder,
+  edit statuses: [Status],
+  position: Size,
+  status: Status,
+) {
+  proved require position < statuses.size and @matches(ladder, statuses)
+  claim statuses == (old statuses).with_item_at(position, status)
+  claim @matches(ladder, statuses) and @height() == (old self).height()
+  claim cost.steps() <= 2500 + 75 * @height()
 
-  while @settled_count() > position {
-    _ = @standings.pop()
-    @unsettled_drop += rungs_lost(ladder, statuses[@settled_count()])
+  match edit @parts {
+    :block => statuses[position] = status
+    :split(earlier, later) => {
+      middle = earlier.size()
+      if position < middle {
+        earlier.set(ladder, edit statuses[..middle], position, status)
+      } else {
+        later.set(ladder, edit statuses[middle..], position - middle, status)
+      }
+    }
+  }
+
+  @refresh(ladder, statuses)
+}
+
+// Works out this node's summary again, once its parts are right.
+fn Tally.refresh(edit self, ladder: Ladder, statuses: [Status]) {
+  proved require @parts_match(ladder, statuses)
+  claim @matches(ladder, statuses) and @height() == (old self).height()
+
+  @summary = match @parts {
+    :block => Summary.of(ladder, statuses)
+    :split(earlier, later) =>
+      earlier.summary.followed_by(ladder, later.summary, proof_only(statuses))
   }
 }
 
-// Charges the error, if any, that an audit found in an unsettled item.
-pub fn Tally.charge(edit self, ladder: Ladder, status: Status) {
-  @unsettled_drop += rungs_lost(ladder, status)
-}
+// The position of the last clean audit that comes before this item.
+pub fn Tally.last_clean_before(self, ladder: Ladder, statuses: [Status], position: Size) -> Size? {
+  proved require position < statuses.size and @matches(ladder, statuses)
+  claim summary.is_last(result, statuses[..position], :audited(:clean))
+  claim cost.steps() <= 2500 + 75 * @height()
 
-// Past a queued item only errors count, so they can be added up in any order.
-pub proof fn standing_is_earned(tally: Tally, ladder: Ladder, statuses: [Status]) {
-  require tally.is_current(ladder, statuses)
-  claim tally.standing().is_earned_by(ladder, statuses)
-
-  only_errors_count(ladder, statuses, tally.settled(), statuses.size)
-}
-
-proof fn only_errors_count(ladder: Ladder, statuses: [Status], gap: Int, end: Int) {
-  require 0 <= gap <= end <= statuses.size and (gap == end or statuses[gap] is :queued(_))
-
-  spec drop = statuses[gap..end].sum(status => rungs_lost(ladder, status))
-  spec before = rules.earned(ladder.levels, statuses[..gap])
-  spec after = rules.earned(ladder.levels, statuses[..end])
-  claim after.rung == max(before.rung - drop, 0)
-  claim after.clean_run == if drop == 0 { before.clean_run } else { 0 }
-
-  if gap < end { only_errors_count(ladder, statuses, gap, end - 1) }
-}
-
-fn rungs_lost(ladder: Ladder, status: Status) -> Size {
-  match status {
-    :audited(:critical) => ladder.levels.size
-    :audited(:minor) => 1
-    :audited(:clean) | :queued(_) | :unchecked => 0
+  :split(earlier, later) = @parts else return Summary.of(ladder, statuses[..position]).last_clean
+  middle = earlier.size()
+  if position < middle {
+    return earlier.last_clean_before(ladder, statuses[..middle], position)
   }
-}
 
-fn Standing.after(self, ladder: Ladder, status: Status) -> Standing {
-  if status is not :audited(:clean) { return @dropped(rungs_lost(ladder, status)) }
-
-  clean_run = @clean_run + 1
-  is_promoted = ladder.levels.get(@rung + 1) is some(next) and clean_run >= next.clean_run
-  Standing { rung: if is_promoted { @rung + 1 } else { @rung }, clean_run }
-}
-
-// An error ends the run, even if the clerk has no rung left to lose.
-fn Standing.dropped(self, rungs: Int) -> Standing {
-  if rungs == 0 { self } else { Standing { rung: max(@rung - rungs, 0), clean_run: 0 } }
+  found = later.last_clean_before(ladder, statuses[middle..], position - middle)
+  if found is some(at) { middle + at } else { earlier.summary.last_clean }
 }

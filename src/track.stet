@@ -7,22 +7,20 @@ import ./status { Status, Verdict }
 import ./tally { Tally }
 
 pub type Track { pub readonly ladder: Ladder, pub readonly statuses: List<Status>, tally: Tally }
-  claim @tally.is_current(@ladder, @statuses)
+  claim @tally.matches(@ladder, @statuses)
 
 pub fn Track.new(take ladder: Ladder) -> Track { Track { ladder, statuses: [], tally: Tally() } }
 
 pub fn Track.level(self) -> read Level {
   claim result == @ladder.levels[rules.earned(@ladder.levels, @statuses).rung]
 
-  proof tally.standing_is_earned(@tally, @ladder, @statuses)
-  @ladder.levels[@tally.standing().rung]
+  @ladder.levels[@tally.summary.standing.rung]
 }
 
 pub fn Track.clean_run(self) -> Size {
   claim result == rules.earned(@ladder.levels, @statuses).clean_run
 
-  proof tally.standing_is_earned(@tally, @ladder, @statuses)
-  @tally.standing().clean_run
+  @tally.summary.standing.clean_run
 }
 
 // Adds a finished item. It's queued if its draw is below the percent that the clerk's level checks.
@@ -40,7 +38,7 @@ pub fn Track.finish(edit self, draw: Draw) {
   claim cost.steps() <= 7500
 
   @statuses.push(if draw < @level().percent { :queued(:check) } else { :unchecked })
-  @tally.settle(@ladder, @statuses)
+  @tally.count_newest(@ladder, @statuses)
 }
 
 pub spec fn unchecked_count(statuses: [Status]) -> Int { statuses.count_of(:unchecked) }
@@ -76,23 +74,23 @@ pub fn Track.audit(edit self, position: Size, verdict: Verdict) {
   // However long the clerk's history is, only the items that an audit recalls add to its work.
   claim cost.steps() <= 7500 * (2 + unchecked_count(old @statuses) - unchecked_count(@statuses))
 
-  first_changed = if verdict is :critical { recall_start(@statuses, position) } else { position }
-  @tally.unsettle_from(@ladder, @statuses, first_changed)
-  @statuses[position] = :audited(verdict)
-  @tally.charge(@ladder, :audited(verdict))
-  if verdict is :critical { recall_from(edit @statuses, first_changed) }
-  @tally.settle(@ladder, @statuses)
-}
+  @tally.set(@ladder, edit @statuses, position, :audited(verdict))
+  if verdict is not :critical { return }
 
-// The position just after the last clean audit that comes before this item.
-fn recall_start(statuses: [Status], position: Size) -> Size {
-  previous_clean = statuses[..position].find_last_where(status => status is :audited(:clean))
-  (previous_clean else -1) + 1
-}
+  // A recall runs to the latest item, since the clerk kept working while the audit was out.
+  previous_clean = @tally.last_clean_before(@ladder, @statuses, position) else -1
+  spec audited = @statuses
+  while @tally.summary.last_unchecked is some(latest) and latest > previous_clean {
+    decreases unchecked_count(@statuses)
+    invariant @ladder == old @ladder and @statuses.size == audited.size
+    invariant @tally.matches(@ladder, @statuses)
+    invariant every at in 0..audited.size {
+      @statuses[at] == audited[at]
+        or (at > previous_clean
+          and audited[at] is :unchecked
+          and @statuses[at] == :queued(:recheck))
+    }
 
-// A recall runs to the latest item, since the clerk kept working while the audit was out.
-fn recall_from(edit statuses: [Status], start: Size) {
-  for edit status in statuses[start..] {
-    if status is :unchecked { status = :queued(:recheck) }
+    @tally.set(@ladder, edit @statuses, latest, :queued(:recheck))
   }
 }
