@@ -179,6 +179,5 @@ proof fn stretches_add_up(ladder: Ladder, statuses: [Status], split: Int, end: I
   if split < end {
     stretches_add_up(ladder, statuses, split, end - 1)
     rules.a_long_enough_run_promotes(ladder, statuses[..end - 1])
-    rules.a_long_enough_run_promotes(ladder, statuses[split..end - 1])
   }
 }
