@@ -1,0 +1,22 @@
+// Imports the library by its name, and so sees only what another project would.
+import sampling { Assignment, InvalidLevel, Ladder, Level, Office, Refusal }
+
+test "a clean audit earns lighter checking, as the README shows" {
+  ladder = Ladder([
+    Level { name: "full", percent: 100, clean_run: 0 },
+    Level { name: "light", percent: 10, clean_run: 1 },
+  ])
+  var office = Office(ladder, "cebu")
+  office.finish("INV-101", Assignment { clerk: "Ana", task: "totals" })
+  expect office.queue()[0].item == "INV-101"
+
+  office.audit("INV-101", :clean)
+  expect office.levels()[0].level.name == "light"
+}
+
+test "a caller can tell why the levels or an event were refused" {
+  expect Ladder([]) fails InvalidLevel { index: 0, flaw: :no_full_checking }
+
+  var office = Office(Ladder([Level { name: "full", percent: 100, clean_run: 0 }]), "cebu")
+  expect office.audit("INV-101", :clean) fails Refusal.not_finished
+}
