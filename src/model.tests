@@ -1,10 +1,9 @@
 // Compares an Office, after every event, with a slow model that keeps one flat list of items and
-// works everything out afresh. The model calls none of the library's code.
+// works everything out afresh. The model calls none of the library's code. The library is imported
+// by its name, so all that's compared here is within another project's reach.
 import random
+import sampling { Action, Assignment, ClerkLevel, Ladder, Level, Office, QueueEntry, Verdict }
 import sha256
-import ./ladder { Ladder, Level }
-import ./office { Assignment, ClerkLevel, Office, QueueEntry }
-import ./status { Action, Verdict }
 
 const levels: List<Level> = [
   Level { name: "full", percent: 100, clean_run: 0 },
