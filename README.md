@@ -61,11 +61,11 @@ of a pipe goes away, as `| head` does, it exits quietly with 141.
 
 ## The library
 
-src/office.stet is the way in. It uses no files and no clock. From another module in src/:
+Add it to your project with `stet add DIR cebu/sampling`, where DIR is this folder. sampling.stet
+lists what you can import. It uses no files and no clock.
 
 ```stet
-import ./ladder { Ladder, Level }
-import ./office { Assignment, Office }
+import cebu/sampling { Assignment, Ladder, Level, Office }
 
 test "a clean audit earns lighter checking" {
   ladder = Ladder([
@@ -81,8 +81,8 @@ test "a clean audit earns lighter checking" {
 }
 ```
 
-src/input.stet reads the two CSV files, with src/sheet.stet, and src/report.stet writes the two
-reports.
+The CSV files belong to the command: src/input.stet reads them, with src/sheet.stet, and
+src/report.stet writes the two reports.
 
 ## What's proved
 

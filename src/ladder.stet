@@ -47,7 +47,7 @@ spec fn is_valid(levels: [Level]) -> Bool {
     }
 }
 
-pub fn Ladder.new(take levels: List<Level>) -> Ladder {
+pub fn Ladder.new(take levels: List<Level>) -> Ladder fails InvalidLevel {
   claim succeeds == is_valid(old levels)
   claim if succeeds { result.levels == old levels }
 

@@ -73,7 +73,7 @@ pub fn Office.new(take ladder: Ladder, take seed: Seed) -> Office {
 }
 
 // Records a finished item, and queues it if it's selected.
-pub fn Office.finish(edit self, item: Str, assignment: Assignment) {
+pub fn Office.finish(edit self, item: Str, assignment: Assignment) fails Refusal {
   spec before = old self
   spec has_blank = item.is_blank() or assignment.clerk.is_blank() or assignment.task.is_blank()
   claim fails == (has_blank or before.status(item) is not none)
@@ -130,7 +130,7 @@ pub fn Office.finish(edit self, item: Str, assignment: Assignment) {
 }
 
 // Records an audit's result, however late it is, and whether or not the item was in the queue.
-pub fn Office.audit(edit self, item: Str, verdict: Verdict) {
+pub fn Office.audit(edit self, item: Str, verdict: Verdict) fails Refusal {
   spec before = old self
   claim fails == (before.status(item) is none | some(:audited(_)))
   claim if fails { identical(self, before) }
