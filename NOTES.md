@@ -8,11 +8,28 @@
 2. **Does a late error count when the work was done, or when its audit returns?** Here it's when
    the work was done, so clean audits of later work still count. If a clerk's first item comes back
    critical after the next 40 were all audited clean, the clerk ends up with a run of 40, and may be
-   promoted by the very audit that reports the error.
+   promoted by the very audit that reports the error. So a late critical error may leave a clerk on
+   the lightest level, and a late minor one may cost no level, or several if it splits a run. The
+   alternative is to demote on the day that the error is reported, and start the run from there.
 3. **Are there errors short of critical?** The spec doesn't name any. Here there's one kind, minor,
    which ends the run, costs one level and recalls nothing.
 4. **Is the log in the order that things happened?** It's taken to be, since the spec gives it no
    times. The order of its finished items is the order in which the work was done.
+5. **Should a change to the past be noticed?** Nothing is kept between runs. So another seed (even
+   "Cebu" for "cebu"), other levels or a result that's corrected in the log decide afresh which past
+   items were sampled, and queued items can drop out unaudited, with no warning. The alternative is
+   to record each selection in the log.
+6. **Can an item be withdrawn?** Here it can't. A queued invoice that's lost or voided holds back
+   its clerk's run until someone logs a result for it.
+7. **Is there a list of clerks and tasks?** Here any name is accepted. An item that's finished by
+   "ana" belongs to a new clerk, so a critical error in it neither demotes "Ana" nor recalls her
+   work.
+8. **Is the log typed by hand?** It's read as standard CSV, where a quoted cell may span lines. So
+   a ditto mark (`"`) in the note column of two lines makes all that's between them one note, and
+   those events are lost with no warning. The alternative is to refuse a line break in a cell.
+9. **Is the queue opened in a spreadsheet?** An id such as 000123, or one of 12 digits or more, is
+   written as it is, and a spreadsheet may change it. Marking it with `'` would stop that, but the
+   log takes an id only without the mark.
 
 ## Rules that must always hold
 1. A clerk earns lighter checking only through clean audits that have returned, counted in the
@@ -20,7 +37,7 @@
 2. An error counts as soon as it's reported, even while earlier audits are still out.
 3. A critical error recalls every unchecked item since that clerk's previous clean audit on the
    task, and nothing else.
-4. No item is in the queue twice, and none leaves it without an audit.
+4. No item is in the queue twice, and as the log grows, none leaves it without an audit.
 5. At full checking, no item goes unchecked.
 6. What a clerk does on one task changes nothing for another task or another clerk.
 7. The same levels, seed and log always select the same items.
@@ -39,4 +56,5 @@
   spaces and tabs around a cell are dropped first.
 - A file's columns may come in any order, and their headings in any case. Other columns and blank
   rows are ignored. A row is blank only if all its cells are, so one with just a note is refused.
-- In the command's output, a cell that a spreadsheet would run as a formula starts with an added `'`.
+- In the command's output, a cell that a spreadsheet would run as a formula starts with an added
+  `'`. So does a formula inside a cell, after a comma, a semicolon, a tab or a line break.

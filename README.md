@@ -45,7 +45,9 @@ out the clerk and the task.
 | `minor` | starts again | drops by one | nothing |
 | `critical` | starts again | drops to full checking | all unchecked work since the previous clean audit |
 
-The run carries on through a promotion, so above, `light` takes five clean audits in all.
+The run carries on through a promotion, so above, `light` takes five clean audits in all. A result
+counts at its item's place in the work, so clean audits of later items can undo a late error's drop
+at once.
 
 **The seed** decides the samples. An item is selected if the first 8 bytes of the SHA-256 of
 `SEED:ITEM`, as a big-endian number modulo 10,000, are below 100 times its level's percent. Choose a
@@ -111,20 +113,22 @@ states the rules.
 - An event is refused only for a blank name, an item that's finished or audited twice, or an audit
   of an item that isn't finished. A list of levels is accepted exactly when it follows the rules
   above and each level has a name of its own. Which message a refusal gets is only tested.
-- An audit's work has a fixed limit, however long the log is, plus a fixed amount for each item that
-  it recalls. That's in Stet's count of steps. The speed of the rest is only tested.
+- A long log doesn't slow an audit. Its steps have a fixed limit, plus a fixed amount for each item
+  that it recalls. The speed of everything else is only tested.
 
 **The log.** If a log is accepted, each row after the header that isn't wholly blank became one
 call of `finish` or `audit`, in order, with the cells under the right headings, and none of those
-calls was refused. That a good log is accepted is only tested.
+calls was refused. A row may span lines, if a quoted cell does (question 8 in NOTES.md). That a good
+log is accepted is only tested.
 
-**The reports.** Each reads back as its header and exactly the office's rows, in order, and no cell
-would run as a formula. How a percent is spelled is only tested.
+**The reports.** No cell would run as a formula, since a `'` is added where one could. Without those
+marks, each report reads back as its header and exactly the office's rows, in order. How a percent
+is spelled is only tested.
 
 **The command.** The office is made with the seed that was given and the levels that were read from
 LEVELS, and the text of LOG is replayed once. A report run exits with 0 only after the whole report
-was written and flushed, and with 3 exactly when writing it failed. That a good run succeeds, how the
-command line is parsed and that the right report is made from that office are only tested.
+was written and flushed, and with 3 exactly when writing it failed. That a good run succeeds, how
+the command line is parsed and that the right report is made from that office are only tested.
 
 ## What's only tested
 
