@@ -157,6 +157,77 @@ test "a mistake in a file exits with 1, and nothing is printed" {
   })
 }
 
+const two_levels = "level,percent,clean_run\nfull,100,0\nlight,10,2\n"
+
+fn refused(message: Str) -> CommandResult {
+  CommandResult { exit_code: 1, stderr: "sampling: {message}\n" }
+}
+
+const one_line_rule = `a cell can't span lines, and a stray " may be the cause`
+
+// The last three lines are A4, a critical audit of A3, and A5, with these notes.
+fn log_with_notes(on_a4: Str, on_audit: Str, on_a5: Str) -> Text {
+  """
+    event,item,clerk,task,result,note
+    finished,A1,Ana,totals,,
+    audited,A1,,,clean,
+    finished,A2,Ana,totals,,
+    audited,A2,,,clean,
+    finished,A3,Ana,totals,,rush job
+    finished,A4,Ana,totals,,{on_a4}
+    audited,A3,,,critical,{on_audit}
+    finished,A5,Ana,totals,,{on_a5}
+
+    """
+}
+
+test "ditto marks in the log are refused at the first, whatever follows it" {
+  with_tool(() => {
+    write_file("levels.csv", two_levels)
+    write_file("log.csv", log_with_notes(`"`, each("wrong total", `"wrong, again"`), each(`"`, "")))
+    expect run_report(each("queue", "levels"))
+      == refused("log.csv: line 7: a quote isn't closed: {one_line_rule}")
+  })
+}
+
+test "ditto marks in the levels are refused" {
+  with_tool(() => {
+    write_file(
+      "levels.csv",
+      """
+        level,percent,clean_run,note
+        full,100,0,agreed
+        reduced,50,1,"
+        light,10,2,"
+
+        """,
+    )
+    expect run_report("levels")
+      == refused("levels.csv: line 3: a quote isn't closed: {one_line_rule}")
+  })
+}
+
+test "a name of two lines is refused where it starts, with CRLF line endings too" {
+  with_tool(() => {
+    write_file(
+      "log.csv",
+      "event,item,clerk,task,result,note\r\nfinished,A1,Ana,totals,,\r\n\r\n"
+        + "finished,A2,\"Ana\r\nCruz\",totals,,\r\n",
+    )
+    expect run_report("queue") == refused("log.csv: line 4: a quote isn't closed: {one_line_rule}")
+  })
+}
+
+test "quoted cells within one line are read, with either line ending" {
+  with_tool(() => {
+    text = log_with_notes(`""""`, `"wrong total, 12"" pipe"`, `""""`)
+    write_file("levels.csv", two_levels)
+    write_file("log.csv", text.replace("\n", each("\n", "\r\n")))
+    expect run_report("queue")
+      == printed(["item,clerk,task,action", "A4,Ana,totals,recheck", "A5,Ana,totals,check"])
+  })
+}
+
 test "a wrong command line or a file that can't be read exits with 2" {
   with_tool(() => {
     expect run_command("queue levels.csv log.csv").exit_code == 2
