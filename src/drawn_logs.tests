@@ -51,7 +51,7 @@ table Name  | value: Str {
   lowercase | "ana"
   comma     | "Peña, Ana"
   quoted    | `5" disk`
-  two_lines | "Uy\nBen"
+  ditto     | `"`
   comment   | "#7"
   heading   | "event"
 }
@@ -165,7 +165,7 @@ test "a row with one cell filled is refused at its line, and the lines before it
 ) {
   log = write_log(Layout { ..layout, has_note: layout.has_note or filled == :note }, lines)
   stray_row = log.layout.row(column => if column == filled { name.value } else { "" })
-  stray_line = 2 + log.rows.sum(row => 1 + row.count("\n"))
+  stray_line = 2 + log.rows.size
 
   var office = new_office()
   input.replay(edit office, log.layout.file(log.rows + [stray_row])) catch invalid {
@@ -175,6 +175,51 @@ test "a row with one cell filled is refused at its line, and the lines before it
   }
 
   panic("the row was skipped")
+}
+
+table LineBreak | text: Str {
+  lf            | "\n"
+  cr            | "\r"
+  crlf          | "\r\n"
+}
+
+type RowKind = header | event | blank
+
+// What a good row of this kind has in this column.
+fn RowKind.value(self, column: Column) -> Text {
+  match (self, column) {
+    (:header, _) => column.name
+    (:event, :event) => "finished"
+    (:event, :item | :clerk | :task | :note) => "x"
+    (:event, :result) | (:blank, _) => ""
+  }
+}
+
+test "a line break in any cell of any row is refused at the line where the cell starts" (
+  drawn_layout: Layout,
+  lines: List<Line>,
+  kind: RowKind,
+  broken: Column,
+  line_break: LineBreak,
+) {
+  layout = Layout { ..drawn_layout, has_note: drawn_layout.has_note or broken == :note }
+  rows = write_log(layout, lines).rows
+  row = layout.row(
+    column => kind.value(column) + if column == broken { "{line_break.text} " } else { "" }
+  )
+  (text, line) = if kind is :header {
+    (([row] + rows).join("\n"), 1)
+  } else {
+    (layout.file(rows + [row]), 2 + rows.size)
+  }
+
+  var office = new_office()
+  input.replay(edit office, text) catch invalid {
+    expect invalid.line == line and invalid.reason.contains("a cell can't span lines")
+    return
+  }
+
+  panic("the line break was accepted")
 }
 
 // Each step down the ladder takes this much more than the least that it could.

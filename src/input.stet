@@ -11,6 +11,9 @@ data LogColumns { event: Size, item: Size, clerk: Size, task: Size, result: Size
 data LogRow { event: Event, item: Str, clerk: Str, task: Str, result: Verdict? }
 
 pub fn read_ladder(text: Str) -> Ladder {
+  // No line is lost: there's a level for each one after the header that isn't blank.
+  claim if succeeds { result.levels.size == sheet.rows_of(text).size - 1 }
+
   var rows = Sheet(text), levels = List<Level>(), lines = List<Int>()
   name_column = rows.column("level")
   percent_column = rows.column("percent")
@@ -48,7 +51,7 @@ spec fn event_has(log: Str, index: Int, heading: Str, value: Str) -> Bool {
 
 // Tells the office of each event in the log. If a line is refused, the ones before it stay applied.
 pub fn replay(edit office: Office, log: Str) {
-  // No row is lost: the office accepts an event for each one after the header that isn't blank.
+  // No line is lost: the office accepts an event for each one after the header that isn't blank.
   claim if succeeds { events_told() == sheet.rows_of(log).size - 1 }
   claim if succeeds { Office.finish never failed and Office.audit never failed }
 

@@ -30,8 +30,10 @@ spec fn filled_rows(text: [u8]) -> List<Cells> {
   csv.table_of(text, ',').filter(row => is_filled(row))
 }
 
-// The rows of a file that have anything in any cell. The first is the header.
-pub spec fn rows_of(file: Str) -> List<Cells> { filled_rows(csv.without_bom(file, true)) }
+// A row for each line of a file that has anything in any cell. The first is the header.
+pub spec fn rows_of(file: Str) -> List<Cells> {
+  file.lines().map(line => csv.cells_of(line, ',')).filter(row => is_filled(row))
+}
 
 // Whether `row` has this value under this heading.
 pub spec fn has_cell(header: Cells, row: Cells, heading: Str, value: Str) -> Bool {
