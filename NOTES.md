@@ -24,10 +24,7 @@
 7. **Is there a list of clerks and tasks?** Here any name is accepted. An item that's finished by
    "ana" belongs to a new clerk, so a critical error in it neither demotes "Ana" nor recalls her
    work.
-8. **Is the log typed by hand?** It's read as standard CSV, where a quoted cell may span lines. So
-   a ditto mark (`"`) in the note column of two lines makes all that's between them one note, and
-   those events are lost with no warning. The alternative is to refuse a line break in a cell.
-9. **Is the queue opened in a spreadsheet?** An id such as 000123, or one of 12 digits or more, is
+8. **Is the queue opened in a spreadsheet?** An id such as 000123, or one of 12 digits or more, is
    written as it is, and a spreadsheet may change it. Marking it with `'` would stop that, but the
    log takes an id only without the mark.
 
@@ -41,6 +38,8 @@
 5. At full checking, no item goes unchecked.
 6. What a clerk does on one task changes nothing for another task or another clerk.
 7. The same levels, seed and log always select the same items.
+8. If a file is accepted, each line after its header that isn't a blank row counted as exactly one
+   event or one level.
 
 ## Other rules
 - An item is selected or passed over once, when it's finished, at the level that its clerk has
@@ -56,5 +55,8 @@
   spaces and tabs around a cell are dropped first.
 - A file's columns may come in any order, and their headings in any case. Other columns and blank
   rows are ignored. A row is blank only if all its cells are, so one with just a note is refused.
+- A cell that holds a line feed or a carriage return is refused at the line where it starts, even in
+  an ignored column, the header or a row that's otherwise blank. A quote that's still open at the
+  end of the file gets the same message.
 - In the command's output, a cell that a spreadsheet would run as a formula starts with an added
   `'`. So does a formula inside a cell, after a comma, a semicolon, a tab or a line break.

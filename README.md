@@ -49,6 +49,10 @@ The run carries on through a promotion, so above, `light` takes five clean audit
 counts at its item's place in the work, so clean audits of later items can undo a late error's drop
 at once.
 
+**In either file,** a cell can't span lines, even in a column that's ignored. So a note of two lines
+is refused, and so is a ditto mark (`"`), which would otherwise swallow the lines after it. To put a
+`"` in a cell, quote the cell and double the mark, as in `"12"" pipe"`.
+
 **The seed** decides the samples. An item is selected if the first 8 bytes of the SHA-256 of
 `SEED:ITEM`, as a big-endian number modulo 10,000, are below 100 times its level's percent. Choose a
 seed that the clerks can't guess.
@@ -116,10 +120,12 @@ states the rules.
 - A long log doesn't slow an audit. Its steps have a fixed limit, plus a fixed amount for each item
   that it recalls. The speed of everything else is only tested.
 
-**The log.** If a log is accepted, each row after the header that isn't wholly blank became one
-call of `finish` or `audit`, in order, with the cells under the right headings, and none of those
-calls was refused. A row may span lines, if a quoted cell does (question 8 in NOTES.md). That a good
-log is accepted is only tested.
+**The log.** If a log is accepted, each line after the header that isn't a blank row became one call
+of `finish` or `audit`, in order, with the cells under the right headings, and none of those calls
+was refused. That a good log is accepted is only tested.
+
+**The levels.** If the file is accepted, there are exactly as many levels as it has lines after the
+header that aren't blank rows. That each level has its line's values is only tested.
 
 **The reports.** No cell would run as a formula, since a `'` is added where one could. Without those
 marks, each report reads back as its header and exactly the office's rows, in order. How a percent
@@ -133,7 +139,8 @@ the command line is parsed and that the right report is made from that office ar
 ## What's only tested
 
 - The sampling formula, against known answers and on drawn seeds and ids, and how evenly it selects.
-- Reading the levels file, and the refusal of an audit that names the wrong clerk or task.
+- The values that are read from the levels file.
+- The refusal of a carriage return in a cell, and of an audit that names the wrong clerk or task.
 - That good files are accepted, on drawn logs and levels with their columns in any order.
 - The messages and their line numbers, and the exit codes 1, 2 and 141.
 

@@ -24,7 +24,7 @@ pub fn read_ladder(text: Str) -> Ladder {
     clean_run = read_number<Whole>(rows.cell(run_column))?.units
       else fail bad_cell(rows, "clean_run", "a whole number")
     levels.push(Level { name: rows.cell(name_column), percent, clean_run })
-    lines.push(rows.line())
+    lines.push(rows.line)
   }
 
   if levels.is_empty() {

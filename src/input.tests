@@ -121,6 +121,17 @@ test "a mistake in the log is reported with its line" {
     == "line 3: an unquoted cell contains a quote"
 }
 
+test "a CR is refused unless it's part of a line ending" {
+  line = each("finished,a,\"A\rna\",totals,\n", "\r\r\n", "finished,a,Ana,totals,\r")
+  rule = `a cell can't span lines, and a stray " may be the cause`
+  expect log_problem("{log_header}{line}") == "line 2: a CR isn't followed by an LF: {rule}"
+}
+
+test "a byte-order mark is dropped only at the start of the file" {
+  expect third_line_problem("\u{feff}finished,b,Ana,totals,")
+    == "line 3: event: must be one of the allowed values (finished, audited)"
+}
+
 test "a damaged log is read or refused, and never causes a panic" (position: u8, byte: u8?) {
   var log = concat([log_header, "finished,a,\"Ana\",totals,\naudited,a,Ana,,critical\n"])
   index = Int(position) % log.size

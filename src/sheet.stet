@@ -1,4 +1,5 @@
-// Reads the rows of a CSV file that a person keeps, by the columns that its header names.
+// Reads the rows of a CSV file that a person keeps, by the columns that its header names. Each
+// line is parsed alone, so that a stray quote can't swallow the lines after it.
 //
 // csv.named_reader would be shorter, but it refuses a blank row that isn't as wide as the header,
 // and a repeated name even among the columns that nobody reads.
@@ -13,11 +14,13 @@ InvalidLine is Shown {
 const padding = ascii_set(" \t")
 
 pub type Sheet {
-  reader: csv.Reader,
-  pub readonly header: List<Text>,
-  pub readonly header_line: Int,
+  lines: List<Str>,
+  pub readonly line: Size = 0,  // the current row's line, counted from 1
+  cells: List<Text> = [],
+  pub readonly header: List<Text> = [],
+  pub readonly header_line: Int = 1,
 }
-  claim @reader.separator_byte() == ',' and not @reader.is_exact()
+  claim @line <= @lines.size
 
 // A row's cells, as the csv library's own specification parses them.
 pub type Cells = List<List<u8>>
@@ -26,14 +29,20 @@ spec fn is_filled(row: Cells) -> Bool {
   any cell in row { not utf8_chars(cell).all(char => is_blank_char(char)) }
 }
 
-spec fn filled_rows(text: [u8]) -> List<Cells> {
-  csv.table_of(text, ',').filter(row => is_filled(row))
+spec fn filled_rows(lines: [Str]) -> List<Cells> {
+  lines.map(line => csv.cells_of(line, ',')).filter(row => is_filled(row))
+}
+
+proof fn first_line_is_a_row_or_blank(lines: [Str], first: Int) {
+  require 0 <= first < lines.size
+
+  spec row = csv.cells_of(lines[first], ',')
+  claim filled_rows(lines[first..])
+    == (if is_filled(row) { [row] } else { [] }) + filled_rows(lines[first + 1..])
 }
 
 // A row for each line of a file that has anything in any cell. The first is the header.
-pub spec fn rows_of(file: Str) -> List<Cells> {
-  file.lines().map(line => csv.cells_of(line, ',')).filter(row => is_filled(row))
-}
+pub spec fn rows_of(file: Str) -> List<Cells> { filled_rows(file.lines()) }
 
 // Whether `row` has this value under this heading.
 pub spec fn has_cell(header: Cells, row: Cells, heading: Str, value: Str) -> Bool {
@@ -43,10 +52,8 @@ pub spec fn has_cell(header: Cells, row: Cells, heading: Str, value: Str) -> Boo
   }
 }
 
-spec fn current_row(reader: csv.Reader) -> Cells { reader.row.map(cell => cell.bytes) }
-
-pub spec fn Sheet.row(self) -> Cells { current_row(@reader) }
-pub spec fn Sheet.rows_left(self) -> List<Cells> { filled_rows(@reader.remaining()) }
+pub spec fn Sheet.row(self) -> Cells { @cells.map(cell => cell.bytes) }
+pub spec fn Sheet.rows_left(self) -> List<Cells> { filled_rows(@lines[@line..]) }
 
 // Reads as far as the header, which is the first row that isn't blank.
 pub fn Sheet.new(text: Str) -> Sheet {
@@ -60,12 +67,13 @@ pub fn Sheet.new(text: Str) -> Sheet {
     }
   }
 
-  var reader = csv.reader(text, ',')
-  if not next_filled_row(edit reader) { return Sheet { reader, header: [], header_line: 1 } }
+  var sheet = Sheet { lines: text.lines() }
+  if sheet.next_filled_row() {
+    sheet.header = sheet.cells.map(name => name.trim().lower_ascii())
+    sheet.header_line = sheet.line
+  }
 
-  header = reader.row.map(name => name.trim().lower_ascii())
-  header_line = reader.line
-  Sheet { reader, header, header_line }
+  sheet
 }
 
 // The position of the one column that has this name.
@@ -90,10 +98,10 @@ pub fn Sheet.next(edit self) -> Bool {
     (old self).rows_left() == if result { [@row()] + @rows_left() } else { [] }
   }
 
-  if not next_filled_row(edit @reader) { return false }
+  if not @next_filled_row() { return false }
 
   // A stray comma would otherwise shift a cell into the wrong column.
-  if @reader.row.size != @header.size {
+  if @cells.size != @header.size {
     fail @mistake("a row has a different number of cells than the header")
   }
 
@@ -104,31 +112,47 @@ pub fn Sheet.next(edit self) -> Bool {
 pub fn Sheet.cell(self, column: Size) -> Str {
   claim column < @row().size and result.bytes == @row()[column].trim_chars(padding)
 
-  @reader.row[column].trim_chars(padding)
+  @cells[column].trim_chars(padding)
 }
 
-pub fn Sheet.line(self) -> Int { @reader.line }
-
-pub fn Sheet.mistake(self, reason: Str) -> InvalidLine { InvalidLine { line: @line(), reason } }
+pub fn Sheet.mistake(self, reason: Str) -> InvalidLine { InvalidLine { line: @line, reason } }
 
 // A spreadsheet saves a cleared row as a line of commas.
-fn next_filled_row(edit reader: csv.Reader) -> Bool {
-  proved require reader.separator_byte() == ',' and not reader.is_exact()
-  claim reader.separator_byte() == ',' and not reader.is_exact()
-  claim if succeeds and result { reader.row.size > 0 }
+fn Sheet.next_filled_row(edit self) -> Bool {
+  claim @header == old @header
+  claim if succeeds and result { @cells.size > 0 }
   claim if succeeds {
-    filled_rows((old reader).remaining())
-      == if result { [current_row(reader)] + filled_rows(reader.remaining()) } else { [] }
+    (old self).rows_left() == if result { [@row()] + @rows_left() } else { [] }
   }
 
-  while (reader.next() catch e {
-    fail InvalidLine { line: e.line, reason: "{e.kind.message()}" }
-  }) {
-    invariant reader.separator_byte() == ',' and not reader.is_exact()
-    invariant filled_rows(reader.remaining()) == filled_rows((old reader).remaining())
+  while @line < @lines.size {
+    invariant @rows_left() == (old self).rows_left()
 
-    if not reader.row.all(cell => cell.is_blank()) { return true }
+    proof first_line_is_a_row_or_blank(@lines, @line)
+    @line += 1
+    @cells = split_cells(@lines[@line - 1]) catch problem { fail @mistake(explain(problem)) }
+    if not @cells.all(cell => cell.is_blank()) { return true }
   }
 
   false
+}
+
+fn split_cells(line: Str) -> List<Text> {
+  claim if succeeds { result.map(cell => cell.bytes) == csv.cells_of(line, ',') }
+
+  // The parser would accept a CR between quotes.
+  if line.has('\r') { fail csv.ErrorKind.bare_cr }
+
+  // Unlike csv.reader, this keeps a byte-order mark, which may only start the file.
+  var reader = csv.reader_with_blank_lines(line, ',')
+  has_row = reader.next() catch e { fail e.kind }
+  if has_row { reader.row } else { [""] }
+}
+
+fn explain(problem: csv.ErrorKind) -> Text {
+  if problem is :unclosed_quote | :bare_cr {
+    "{problem.message()}: a cell can't span lines, and a stray \" may be the cause"
+  } else {
+    "{problem.message()}"
+  }
 }
