@@ -14,6 +14,14 @@ test "a clean audit earns lighter checking, as the README shows" {
   expect office.levels()[0].level.name == "light"
 }
 
+test "a caller's names are compared exactly, even if they differ only in capitals" {
+  var office = Office(Ladder([Level { name: "full", percent: 100, clean_run: 0 }]), "cebu")
+  office.finish("a", Assignment { clerk: "Ana", task: "totals" })
+  office.finish("b", Assignment { clerk: "ana", task: "totals" })
+  office.finish("c", Assignment { clerk: "Ana", task: "Totals" })
+  expect office.levels().size == 3
+}
+
 test "a caller can tell why the levels or an event were refused" {
   expect Ladder([]) fails InvalidLevel { index: 0, flaw: :no_full_checking }
 

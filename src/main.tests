@@ -228,6 +228,65 @@ test "quoted cells within one line are read, with either line ending" {
   })
 }
 
+// Runs a report on a log of these lines.
+fn run_on_log(command: Str, lines: [Str]) -> CommandResult {
+  write_file("levels.csv", two_levels)
+  write_file("log.csv", "event,item,clerk,task,result\n{lines.join("\n")}\n")
+  run_report(command)
+}
+
+test "a clerk that differs only in capitals is refused, with both lines" {
+  with_tool(() => {
+    expect run_on_log(each("levels", "queue"), [
+      "finished,A1,Ana,totals,",
+      "audited,A1,,,clean",
+      "finished,A2,Ana,totals,",
+      "audited,A2,,,clean",
+      "finished,A3,Ana,totals,",
+      "finished,A4,ana,totals,",
+      "audited,A4,,,critical",
+    ]) == refused("log.csv: line 7: the clerk differs only in capitals from the one on line 2")
+  })
+}
+
+test "a task that differs only in capitals is refused, whoever did the earlier one" {
+  with_tool(() => {
+    expect run_on_log("queue", [
+      "finished,A1,Ana,vendors,",
+      "finished,A2,Ana,totals,",
+      "finished,A3,Ana,totals,",
+      "finished,B1,Ben, Totals ,",
+    ]) == refused("log.csv: line 5: the task differs only in capitals from the one on line 3")
+  })
+}
+
+test "accented letters have capitals too, and a clerk clashes on any task" {
+  with_tool(() => {
+    expect run_on_log("levels", [
+      "finished,A1,Niño,totals,",
+      "finished,A2,Ben,totals,",
+      "finished,A3,NIÑO,vendors,",
+    ]) == refused("log.csv: line 4: the clerk differs only in capitals from the one on line 2")
+  })
+}
+
+test "accents tell clerks apart, capitals tell items apart, and a clerk isn't a task" {
+  with_tool(() => {
+    expect run_on_log("levels", [
+      "finished,A1,Niño,totals,",
+      "finished,a1,Nino,totals,",
+      "finished,A2,Totals,totals,",
+      "audited,a1,,,clean",
+    ])
+      == printed([
+        "clerk,task,level,percent,clean_run",
+        "Nino,totals,full,100,1",
+        "Niño,totals,full,100,0",
+        "Totals,totals,full,100,0",
+      ])
+  })
+}
+
 test "a wrong command line or a file that can't be read exits with 2" {
   with_tool(() => {
     expect run_command("queue levels.csv log.csv").exit_code == 2
