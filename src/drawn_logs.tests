@@ -72,7 +72,16 @@ fn new_office() -> Office {
 // The rows written so far, and an office that was told of the same events.
 type Log { layout: Layout, office: Office, rows: List<Text> = [], items: List<Text> = [] }
 
+// No Name has an accented capital.
+fn is_slip(name: Str, other: Str) -> Bool { name != other and name.equals_no_case_ascii(other) }
+
+// Leaves out a line with a slip of capitals, which a good log doesn't have.
 fn Log.add_finished(edit self, assignment: Assignment, note: Str) {
+  for row in @office.levels() {
+    if is_slip(assignment.clerk, row.assignment.clerk) { return }
+    if is_slip(assignment.task, row.assignment.task) { return }
+  }
+
   item = "{Name.all[@items.size % Name.all.size].value} {@items.size / Name.all.size}"
   @office.finish(item, assignment)
   @items.push(item)
@@ -220,6 +229,57 @@ test "a line break in any cell of any row is refused at the line where the cell 
   }
 
   panic("the line break was accepted")
+}
+
+// Two spellings differ only in capitals if they have the same number.
+table Spelling    | value: Str    | number: Int {
+  title           | "Niño"        | 1
+  lower           | "niño"        | 1
+  upper           | "NIÑO"        | 1
+  upper_accent    | "NiÑo"        | 1
+  no_accent       | "Nino"        | 2
+  separate_accent | "Nin\u{303}o" | 3
+  inner_space     | "Ni ño"       | 4
+  greek           | "Νίκος"       | 5
+  greek_upper     | "ΝΊΚΟΣ"       | 5
+  sharp_s         | "Weiß"        | 6
+  double_s        | "WEISS"       | 7
+}
+
+// The refusal that's due if the last of these spellings clashes. The first is on line 2.
+fn clash_in(column: Str, spellings: [Spelling]) -> Text? {
+  latest = try spellings.last()
+  first = try spellings.find_where(other => other != latest and other.number == latest.number)
+  "line {spellings.size + 1}: the {column} differs only in capitals from the one on line {first + 2}"
+}
+
+test "a log is refused at its first slip of capitals, and only for one" (
+  layout: Layout,
+  works: List<(Spelling, Spelling)>,
+) {
+  var rows = List<Text>(), clerks = List<Spelling>(), tasks = List<Spelling>()
+  var expected: Text? = none
+  for index, (clerk, task) in works {
+    rows.push(layout.row(column => match column {
+      :event => "finished"
+      :item => "{index}"
+      :clerk => clerk.value
+      :task => task.value
+      :result | :note => ""
+    }))
+
+    clerks.push(clerk)
+    tasks.push(task)
+    expected = expected else clash_in("clerk", clerks) else clash_in("task", tasks)
+  }
+
+  var office = new_office()
+  input.replay(edit office, layout.file(rows)) catch invalid {
+    expect expected == invalid.text()
+    return
+  }
+
+  expect expected is none
 }
 
 // Each step down the ladder takes this much more than the least that it could.

@@ -1,4 +1,5 @@
 // Reads the quality lead's two CSV files: the levels and the log.
+import unicode
 import ./ladder { Ladder, Level, Percent }
 import ./office { Assignment, Office }
 import ./sheet { InvalidLine, Sheet }
@@ -49,6 +50,10 @@ spec fn event_has(log: Str, index: Int, heading: Str, value: Str) -> Bool {
   0 <= index < rows.size - 1 and sheet.has_cell(rows[0], rows[index + 1], heading, value)
 }
 
+spec fn differ_only_in_capitals(name: Str, other: Str) -> Bool {
+  name != other and unicode.folded(name) == unicode.folded(other)
+}
+
 // Tells the office of each event in the log. If a line is refused, the ones before it stay applied.
 pub fn replay(edit office: Office, log: Str) {
   // No line is lost: the office accepts an event for each one after the header that isn't blank.
@@ -68,6 +73,14 @@ pub fn replay(edit office: Office, log: Str) {
     event_has(log, events_told(), "event", "audited")
       and event_has(log, events_told(), "item", item)
       and event_has(log, events_told(), "result", verdict.name)
+  }
+
+  // No slip of capitals splits one clerk's work, or one task's, in two.
+  claim before Office.finish(_, _, assignment) {
+    every Office.finish(_, _, earlier) returned _ {
+      not differ_only_in_capitals(assignment.clerk, earlier.clerk)
+        and not differ_only_in_capitals(assignment.task, earlier.task)
+    }
   }
 
   var rows = Sheet(log)
