@@ -21,10 +21,7 @@
    to record each selection in the log.
 6. **Can an item be withdrawn?** Here it can't. A queued invoice that's lost or voided holds back
    its clerk's run until someone logs a result for it.
-7. **Is there a list of clerks and tasks?** Here any name is accepted. An item that's finished by
-   "ana" belongs to a new clerk, so a critical error in it neither demotes "Ana" nor recalls her
-   work.
-8. **Is the queue opened in a spreadsheet?** An id such as 000123, or one of 12 digits or more, is
+7. **Is the queue opened in a spreadsheet?** An id such as 000123, or one of 12 digits or more, is
    written as it is, and a spreadsheet may change it. Marking it with `'` would stop that, but the
    log takes an id only without the mark.
 
@@ -40,6 +37,7 @@
 7. The same levels, seed and log always select the same items.
 8. If a file is accepted, each line after its header that isn't a blank row counted as exactly one
    event or one level.
+9. An accepted log never has two clerks, or two tasks, that differ only in capitals.
 
 ## Other rules
 - An item is selected or passed over once, when it's finished, at the level that its clerk has
@@ -51,8 +49,11 @@
   accepted and counts like any other.
 - An item has one audit. A second is refused, so a wrong result is corrected in the log itself.
 - An item's id is unique across all clerks and tasks, and finishing it again is refused.
-- Ids, clerks and tasks are compared exactly, so "Ana" and "ana" are two clerks. In a file, the
-  spaces and tabs around a cell are dropped first.
+- In a file, the spaces and tabs around a cell are dropped before it's compared with anything.
+- Capitals are compared letter by letter, by Unicode's simple case folding. So "WEISS" doesn't clash
+  with "Weiß", nor "İpek" with "ipek", nor an "ñ" that's saved as one character with one that's
+  saved as two. If a line's clerk and task both clash, the refusal names the clerk.
+- An audit that names a clerk or a task has to spell it exactly as its item's finished line does.
 - A file's columns may come in any order, and their headings in any case. Other columns and blank
   rows are ignored. A row is blank only if all its cells are, so one with just a note is refused.
 - A cell that holds a line feed or a carriage return is refused at the line where it starts, even in

@@ -39,6 +39,12 @@ out the clerk and the task.
     finished,INV-101,Ana,totals,
     audited,INV-101,,,clean
 
+Spell each clerk and each task the same way throughout. A finished line is refused if its clerk
+differs only in capitals from the clerk of an earlier one, as `ana` does from `Ana` or `NIÑO` from
+`Niño`, and likewise for its task. The message names both lines. **Any other misspelling, such as
+`Anna` or `Nino`, is still a new clerk** or task, and a critical error under that name neither
+demotes the real clerk nor recalls their work. Item ids are compared exactly, so `a1` isn't `A1`.
+
 | Result | The clean run | The level | Recalls |
 |-|-|-|-|
 | `clean` | grows by one, once no earlier item is in the queue | rises when the run reaches the next level's | nothing |
@@ -87,8 +93,9 @@ test "a clean audit earns lighter checking" {
 }
 ```
 
-The CSV files belong to the command: src/input.stet reads them, with src/sheet.stet, and
-src/report.stet writes the two reports.
+The CSV files belong to the command: src/input.stet reads them, with src/sheet.stet and
+src/spellings.stet, and src/report.stet writes the two reports. The rule on capitals is the log's
+alone. An `Office` compares names exactly, so to it "Ana" and "ana" are two clerks.
 
 ## What's proved
 
@@ -122,7 +129,8 @@ states the rules.
 
 **The log.** If a log is accepted, each line after the header that isn't a blank row became one call
 of `finish` or `audit`, in order, with the cells under the right headings, and none of those calls
-was refused. That a good log is accepted is only tested.
+was refused. No two of its clerks, and no two of its tasks, differ only in capitals, as Unicode's
+simple case folding defines them. That a good log is accepted is only tested.
 
 **The levels.** If the file is accepted, there are exactly as many levels as it has lines after the
 header that aren't blank rows. That each level has its line's values is only tested.

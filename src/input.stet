@@ -3,6 +3,7 @@ import unicode
 import ./ladder { Ladder, Level, Percent }
 import ./office { Assignment, Office }
 import ./sheet { InvalidLine, Sheet }
+import ./spellings { Spellings }
 import ./status { Verdict }
 
 type Whole = Decimal(0)  // A spreadsheet may save 2 as 2.0, which isn't an Int's text.
@@ -83,7 +84,7 @@ pub fn replay(edit office: Office, log: Str) {
     }
   }
 
-  var rows = Sheet(log)
+  var rows = Sheet(log), clerks = Spellings(), tasks = Spellings()
   columns = LogColumns {
     event: rows.column("event"),
     item: rows.column("item"),
@@ -95,9 +96,17 @@ pub fn replay(edit office: Office, log: Str) {
   while rows.next() {
     invariant events_told() < sheet.rows_of(log).size
     invariant rows.rows_left() == sheet.rows_of(log)[events_told() + 1..]
+    invariant every Office.finish(_, _, earlier) returned _ {
+      clerks.has(earlier.clerk) and tasks.has(earlier.task)
+    }
 
     row = read_log_row(rows, columns)
     if find_mistake(office, row) is some(reason) { fail rows.mistake(reason) }
+    if row.event is :finished {
+      if clerks.add(row.clerk, rows.line) is some(line) { fail other_capitals(rows, "clerk", line) }
+      if tasks.add(row.task, rows.line) is some(line) { fail other_capitals(rows, "task", line) }
+    }
+
     apply(edit office, row) catch refusal { fail rows.mistake(refusal.message) }
   }
 }
@@ -145,4 +154,8 @@ fn apply(edit office: Office, row: LogRow) {
 fn bad_cell(rows: Sheet, column: Str, expected: Str) -> InvalidLine {
   is_empty = rows.cell(rows.column(column)) == ""
   rows.mistake("{column}: {if is_empty { "is empty, but " } else { "" }}must be {expected}")
+}
+
+fn other_capitals(rows: Sheet, column: Str, first_line: Int) -> InvalidLine {
+  rows.mistake("the {column} differs only in capitals from the one on line {first_line}")
 }

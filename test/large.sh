@@ -27,3 +27,11 @@ test "$sampled" -le 101000
 awk 'BEGIN { for (i = 999999; i >= 100; i--) printf "audited,INV-%d,,,clean\n", i }' >> log.csv
 "$PROGRAM" levels levels.csv log.csv --seed cebu > standings.csv
 test "$(grep -c ',totals,light,10,9999$' standings.csv)" = 100
+
+# A slip of capitals is still caught two million lines after the first spelling.
+echo 'finished,last,C1,totals,' >> log.csv
+code=0
+"$PROGRAM" queue levels.csv log.csv --seed cebu > out 2> err || code=$?
+test "$code" = 1
+test ! -s out
+grep -qF 'line 2000202: the clerk differs only in capitals from the one on line 4' err

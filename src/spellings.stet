@@ -1,0 +1,22 @@
+// Remembers how a log first spelled each name, to catch a later one that differs only in capitals.
+import unicode
+
+data Spelling { name: Text, line: Int }
+
+// The keys are the names with their case folded. unicode.name_key would also match names that
+// differ in more than capitals, such as "Weiß" and "Weiss".
+pub type Spellings { first: Map<Text, Spelling> }
+
+pub fn Spellings.new() -> Spellings { Spellings { first: Map() } }
+
+// Whether this name was added, with exactly these capitals.
+pub spec fn Spellings.has(self, name: Str) -> Bool {
+  any key, spelling in @first { key.bytes == unicode.folded(name) and spelling.name == name }
+}
+
+// Adds the name, unless it was already spelled with other capitals. Then it returns the line that
+// first had that spelling.
+pub fn Spellings.add(edit self, name: Str, line: Int) -> Int? {
+  first = @first.get_or_insert_by(unicode.fold_simple(name), () => Spelling { name, line })
+  if first.name == name { none } else { first.line }
+}
