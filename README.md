@@ -24,6 +24,9 @@ Ana had earned 25% sampling on totals, until INV-105 came back critical. That re
 also INV-106, which she keyed while the audit was out. The queue lists the oldest work first. Its
 action is `check` for a sampled item and `recheck` for a recalled one.
 
+To open the queue in a spreadsheet, import its `item` column as text. An id is written as it is, and
+a spreadsheet may otherwise turn 000123 into 123, or round a long one.
+
 **The levels** are a CSV file. The first is full checking. Each later one checks a smaller percent
 (above 0, with up to two decimals), and needs more clean audits in a row.
 
@@ -112,7 +115,7 @@ states the rules.
 - A clerk on a lighter level has at least as many clean audits as it needs, all after their last
   critical error and before their oldest item in the queue.
 - With the same work behind them, a clerk is never on a lighter level for an error than for a clean
-  audit. An error can still end a wait, and so release a promotion (question 2 in NOTES.md).
+  audit. An error can still end a wait, and so release a promotion.
 - A critical error recalls every unchecked item since that clerk's previous clean audit on the task.
   No audit changes any other item.
 - No item is in the queue twice. The queue has exactly the items that were sampled or recalled and
@@ -132,7 +135,7 @@ of `finish` or `audit`, in order, with the cells under the right headings, and n
 was refused. No two of its clerks, and no two of its tasks, differ only in capitals, as Unicode's
 simple case folding defines them. That a good log is accepted is only tested.
 
-**The levels.** If the file is accepted, there are exactly as many levels as it has lines after the
+**The levels file.** If it's accepted, there are exactly as many levels as it has lines after the
 header that aren't blank rows. That each level has its line's values is only tested.
 
 **The reports.** No cell would run as a formula, since a `'` is added where one could. Without those
@@ -161,4 +164,4 @@ written or is cut short.
 Indexes, sums and a few `require` lines are checked as the program runs, wherever the compiler
 doesn't prove them. It isn't proved that none of those checks can fail.
 
-NOTES.md lists the questions that the spec left open, and how they were decided.
+NOTES.md lists any open question about the spec, and the finer rules.
