@@ -118,7 +118,7 @@ pub proof fn an_error_never_waits(
 
 // Whether an item with the status `worse` reflects no better on its clerk than one with `better`.
 // An error isn't always worse than an audit that's still out, since it releases the clean audits
-// behind it (question 2 in NOTES.md).
+// behind it.
 spec fn is_no_better(worse: Status, better: Status) -> Bool {
   worse == better
     or better is :audited(:clean)
