@@ -1,9 +1,9 @@
 # Notes
 
 ## Open questions about the spec
-1. **Is an "ñ" that's saved as two characters, n and a tilde, the same letter as the usual one?**
-   Here it isn't. So "Niño" saved both ways is two clerks, with or without a slip of capitals, though
-   the two look alike. The alternative is to refuse that too.
+1. **If a plan's first row has no seed, may a later row spell out the one that `--seed` gives?**
+   Here it may not. The first row has nothing to repeat, so any seed on a later row is refused, and
+   whether a file is accepted never depends on `--seed`. The alternative is to accept that one.
 
 ## Rules that must always hold
 1. A clerk earns lighter checking only through clean audits that have returned, counted in the
@@ -18,6 +18,10 @@
 8. If a file is accepted, each line after its header that isn't a blank row counted as exactly one
    event or one level.
 9. An accepted log never has two clerks, or two tasks, that differ only in capitals.
+10. Adopting a plan never changes the queue, or whether an item already finished was selected.
+11. No clerk is on a level without the returned clean audits that the plan in force requires for it.
+12. Files with no `plan` column and no `adopted` line get the same reports as they did before there
+    were plans.
 
 ## Other rules
 - A recall starts after the nearest earlier item, in work order, whose clean audit has already
@@ -28,12 +32,19 @@
 - The one error short of critical is `minor`. It ends the run, costs one level and recalls nothing.
 - The order of the log's lines is the order of the events, and the order of its finished items is
   the order in which the work was done.
-- Nothing is kept between runs. So another seed, other levels or a result that's corrected in the
-  log decide afresh which past items were sampled, and queued items can drop out with no warning.
+- Nothing is kept between runs. So another `--seed`, an edit to a plan that's been used, or a result
+  or an adoption that's corrected in the log decides afresh which past items were sampled, and
+  queued items can drop out with no warning.
 - An item can't be withdrawn. A queued invoice that's lost or voided holds back its clerk's run
   until someone logs a result for it.
-- An item is selected or passed over once, when it's finished, at the level that its clerk has
-  then. A later change of level doesn't revisit it, and only a recall does.
+- An item is selected or passed over once, when it's finished, by the plan and the level that its
+  clerk has then. A later change of either doesn't revisit it, and only a recall does.
+- An adoption counts a clerk's past errors again too, so each minor one costs a level of the plan
+  that's now in force.
+- Adopting a plan for every task ends each task's own plan, even if the other tasks already had it.
+- Plan names that differ only in capitals are two plans. A levels file with no `plan` column has no
+  plan to adopt, so every `adopted` line is refused.
+- If several plans break the rules for levels, the refusal is for the one that starts first.
 - A recalled item holds back a run just as a sampled one does, and its audit counts like any other.
 - An item that's already in the queue when a recall covers it keeps its place and its action.
 - A recall stands even if a clean audit that would have shortened it returns afterward.
@@ -41,10 +52,11 @@
   accepted and counts like any other.
 - An item has one audit. A second is refused, so a wrong result is corrected in the log itself.
 - An item's id is unique across all clerks and tasks, and finishing it again is refused.
-- In a file, the spaces and tabs around a cell are dropped before it's compared with anything.
+- In a file, the spaces and tabs around a cell are dropped before it's compared with anything. That
+  goes for a plan's seed too, though `--seed` keeps its spaces.
 - Capitals are compared letter by letter, by Unicode's simple case folding. So "WEISS" doesn't clash
-  with "Weiß", nor "İpek" with "ipek". If a line's clerk and task both clash, the refusal names the
-  clerk.
+  with "Weiß", nor "İpek" with "ipek", and an "ñ" that's saved as two characters isn't the usual
+  one. If a line's clerk and task both clash, the refusal names the clerk.
 - An audit that names a clerk or a task has to spell it exactly as its item's finished line does.
 - A file's columns may come in any order, and their headings in any case. Other columns and blank
   rows are ignored. A row is blank only if all its cells are, so one with just a note is refused.
