@@ -3,6 +3,7 @@
 import cost
 import ./draw { Seed, draw }
 import ./ladder { Ladder, Level }
+import ./plan { Plan }
 import ./rules
 import ./status { Action, Status, Verdict }
 import ./track { Track, unchecked_count }
@@ -29,12 +30,11 @@ data Place { track: Size, position: Size }
 
 // Nothing is removed from either map, so positions stay valid and `places` stays in work order.
 pub type Office {
-  ladder: Ladder,
-  seed: Seed,
+  plan: Frozen<Plan>,
   tracks: Map<Assignment, Track> = Map(),
   places: Map<Text, Place> = Map(),
 }
-  claim every _, track in @tracks { track.ladder == @ladder }
+  claim every _, track in @tracks { track.plan == @plan }
   claim every _, place in @places {
     place.track < @tracks.size and place.position < @tracks.value_at(place.track).statuses.size
   }
@@ -53,7 +53,7 @@ spec fn Office.history(self, assignment: Assignment) -> [Status] {
 spec fn Office.work_order(self, item: Str) -> Int { @places.position(item) else -1 }
 
 spec fn Office.earned_level(self, assignment: Assignment) -> Level {
-  @ladder.levels[rules.earned(@ladder.levels, @history(assignment)).rung]
+  @plan.ladder.levels[rules.earned(@plan.ladder.levels, @history(assignment)).rung]
 }
 
 // Whether a critical error in the item `faulty` recalls the item `other`.
@@ -66,10 +66,10 @@ spec fn Office.recalls(self, faulty: Str, other: Str) -> Bool {
 }
 
 pub fn Office.new(take ladder: Ladder, take seed: Seed) -> Office {
-  claim result.ladder == old ladder and result.seed == old seed
+  claim result.plan.ladder == old ladder and result.plan.seed == old seed
   claim result.tracks.is_empty() and result.places.is_empty()
 
-  Office { ladder, seed }
+  Office { plan: Frozen.of(Plan { ladder, seed }) }
 }
 
 // Records a finished item, and queues it if it's selected.
@@ -78,11 +78,11 @@ pub fn Office.finish(edit self, item: Str, assignment: Assignment) fails Refusal
   spec has_blank = item.is_blank() or assignment.clerk.is_blank() or assignment.task.is_blank()
   claim fails == (has_blank or before.status(item) is not none)
   claim if fails { identical(self, before) }
-  claim @ladder == before.ladder and @seed == before.seed
+  claim @plan == before.plan
 
   // The item goes at the end of its clerk's work, and only its draw and their level select it.
   claim if succeeds {
-    is_selected = draw(@seed, item) < before.earned_level(assignment).percent
+    is_selected = draw(@plan.seed, item) < before.earned_level(assignment).percent
     status: Status = if is_selected { :queued(:check) } else { :unchecked }
     @status(item) == status
       and @assignment(item) == assignment
@@ -122,11 +122,11 @@ pub fn Office.finish(edit self, item: Str, assignment: Assignment) fails Refusal
 
   if @places.has(item) { fail Refusal.already_finished }
 
-  if not @tracks.has(assignment) { @tracks[assignment] = Track(@ladder) }
+  if not @tracks.has(assignment) { @tracks[assignment] = Track(@plan) }
   index = @tracks.position(assignment) else panic("the track was just added")
   edit track = @tracks.value_at(index)
   @places[item] = Place { track: index, position: track.statuses.size }
-  track.finish(draw(@seed, item))
+  track.finish(draw(@plan.seed, item))
 }
 
 // Records an audit's result, however late it is, and whether or not the item was in the queue.
@@ -202,7 +202,7 @@ pub fn Office.levels(self) -> List<ClerkLevel> {
 
   claim every row in result {
     row.level == @earned_level(row.assignment)
-      and row.clean_run == rules.earned(@ladder.levels, @history(row.assignment)).clean_run
+      and row.clean_run == rules.earned(@plan.ladder.levels, @history(row.assignment)).clean_run
   }
 
   // It's sorted, and no clerk has two rows for a task.

@@ -91,6 +91,20 @@ pub fn Tally.set(
   @refresh(ladder, statuses)
 }
 
+// Counts every item again, by another ladder than the `previous` one. The tree keeps its shape.
+pub fn Tally.recount(edit self, ladder: Ladder, statuses: [Status], previous: ProofOnly<Ladder>) {
+  proved require @matches(previous, statuses)
+  claim @matches(ladder, statuses) and @height() == (old self).height()
+
+  if edit @parts is :split(earlier, later) {
+    middle = earlier.size()
+    earlier.recount(ladder, statuses[..middle], previous)
+    later.recount(ladder, statuses[middle..], previous)
+  }
+
+  @refresh(ladder, statuses)
+}
+
 // Works out this node's summary again, once its parts are right.
 fn Tally.refresh(edit self, ladder: Ladder, statuses: [Status]) {
   proved require @parts_match(ladder, statuses)

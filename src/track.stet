@@ -1,34 +1,40 @@
 // One clerk's work on one task, in the order it was done, and the level that it has earned.
 import cost
 import ./draw { Draw }
-import ./ladder { Ladder, Level }
+import ./ladder { Level }
+import ./plan { Plan }
 import ./rules
 import ./status { Status, Verdict }
 import ./tally { Tally }
 
-pub type Track { pub readonly ladder: Ladder, pub readonly statuses: List<Status>, tally: Tally }
-  claim @tally.matches(@ladder, @statuses)
+// Tracks share their plan, so that adopting one doesn't copy its levels for each of them.
+pub type Track {
+  pub readonly plan: Frozen<Plan>,
+  pub readonly statuses: List<Status>,
+  tally: Tally,
+}
+  claim @tally.matches(@plan.ladder, @statuses)
 
-pub fn Track.new(take ladder: Ladder) -> Track { Track { ladder, statuses: [], tally: Tally() } }
+pub fn Track.new(take plan: Frozen<Plan>) -> Track { Track { plan, statuses: [], tally: Tally() } }
 
 pub fn Track.level(self) -> read Level {
-  claim result == @ladder.levels[rules.earned(@ladder.levels, @statuses).rung]
+  claim result == @plan.ladder.levels[rules.earned(@plan.ladder.levels, @statuses).rung]
 
-  @ladder.levels[@tally.summary.standing.rung]
+  @plan.ladder.levels[@tally.summary.standing.rung]
 }
 
 pub fn Track.clean_run(self) -> Size {
-  claim result == rules.earned(@ladder.levels, @statuses).clean_run
+  claim result == rules.earned(@plan.ladder.levels, @statuses).clean_run
 
   @tally.summary.standing.clean_run
 }
 
 // Adds a finished item. It's queued if its draw is below the percent that the clerk's level checks.
 pub fn Track.finish(edit self, draw: Draw) {
-  spec levels = (old @ladder).levels
+  spec levels = (old @plan).ladder.levels
   spec rung = rules.earned(levels, old @statuses).rung
   spec is_selected = draw < levels[rung].percent
-  claim @ladder == old @ladder
+  claim @plan == old @plan
   claim @statuses == old @statuses + [if is_selected { :queued(:check) } else { :unchecked }]
 
   // At full checking, no item goes unchecked.
@@ -38,7 +44,18 @@ pub fn Track.finish(edit self, draw: Draw) {
   claim cost.steps() <= 7500
 
   @statuses.push(if draw < @level().percent { :queued(:check) } else { :unchecked })
-  @tally.count_newest(@ladder, @statuses)
+  @tally.count_newest(@plan.ladder, @statuses)
+}
+
+// Works out the clerk's level again, from their first item, by another plan's levels.
+pub fn Track.adopt(edit self, take plan: Frozen<Plan>) {
+  claim @plan == old plan and @statuses == old @statuses
+
+  if plan.ladder != @plan.ladder {
+    @tally.recount(plan.ladder, @statuses, proof_only(@plan.ladder))
+  }
+
+  @plan = plan
 }
 
 pub spec fn unchecked_count(statuses: [Status]) -> Int { statuses.count_of(:unchecked) }
@@ -47,7 +64,7 @@ pub spec fn unchecked_count(statuses: [Status]) -> Int { statuses.count_of(:unch
 pub fn Track.audit(edit self, position: Size, verdict: Verdict) {
   require position < @statuses.size and @statuses[position] is not :audited(_)
 
-  claim @ladder == old @ladder and @statuses.size == (old @statuses).size
+  claim @plan == old @plan and @statuses.size == (old @statuses).size
   claim @statuses[position] == :audited(verdict)
 
   // A critical error recalls exactly the items that the rule names, and nothing else changes.
@@ -74,16 +91,16 @@ pub fn Track.audit(edit self, position: Size, verdict: Verdict) {
   // However long the clerk's history is, only the items that an audit recalls add to its work.
   claim cost.steps() <= 7500 * (2 + unchecked_count(old @statuses) - unchecked_count(@statuses))
 
-  @tally.set(@ladder, edit @statuses, position, :audited(verdict))
+  @tally.set(@plan.ladder, edit @statuses, position, :audited(verdict))
   if verdict is not :critical { return }
 
   // A recall runs to the latest item, since the clerk kept working while the audit was out.
-  previous_clean = @tally.last_clean_before(@ladder, @statuses, position) else -1
+  previous_clean = @tally.last_clean_before(@plan.ladder, @statuses, position) else -1
   spec audited = @statuses
   while @tally.summary.last_unchecked is some(latest) and latest > previous_clean {
     decreases unchecked_count(@statuses)
-    invariant @ladder == old @ladder and @statuses.size == audited.size
-    invariant @tally.matches(@ladder, @statuses)
+    invariant @plan == old @plan and @statuses.size == audited.size
+    invariant @tally.matches(@plan.ladder, @statuses)
     invariant every at in 0..audited.size {
       @statuses[at] == audited[at]
         or (at > previous_clean
@@ -91,6 +108,6 @@ pub fn Track.audit(edit self, position: Size, verdict: Verdict) {
           and @statuses[at] == :queued(:recheck))
     }
 
-    @tally.set(@ladder, edit @statuses, latest, :queued(:recheck))
+    @tally.set(@plan.ladder, edit @statuses, latest, :queued(:recheck))
   }
 }

@@ -1,5 +1,11 @@
+import ./ladder { Ladder }
+
+fn plan_of(take levels: List<Level>) -> Frozen<Plan> {
+  Frozen.of(Plan { ladder: Ladder(levels), seed: "cebu" })
+}
+
 fn new_track() -> Track {
-  Track(Ladder([
+  Track(plan_of([
     Level { name: "full", percent: 100, clean_run: 0 },
     Level { name: "half", percent: 50, clean_run: 2 },
     Level { name: "light", percent: 10, clean_run: 4 },
@@ -152,4 +158,52 @@ test "a clerk stays at full checking until the recalled items are audited" {
   expect track.summary() == "full 0"
   track.audit(2, :clean)
   expect track.summary() == "half 2"
+}
+
+// Adopts a plan whose lighter levels, "first", "second" and so on, take these runs.
+fn Track.adopt_runs(edit self, runs: [Int]) {
+  var levels: List<Level> = [Level { name: "full", percent: 100, clean_run: 0 }]
+  for index, clean_run in runs {
+    name = ["first", "second", "third"][index]
+    levels.push(Level { name, percent: levels[index].percent - 10, clean_run })
+  }
+
+  @adopt(plan_of(levels))
+}
+
+fn summary_under(runs: [Int], letters: Str) -> Text {
+  var track = track_after(letters)
+  track.adopt_runs(runs)
+  expect track.statuses == track_after(letters).statuses
+  track.summary()
+}
+
+test "another plan may promote or demote a clerk at once, and leaves their run as it is" {
+  expect summary_under([1, 2, 3], "ccc-") == "third 3"
+  expect summary_under([3], "ccc-") == "first 3"
+  expect summary_under([4], "ccc-") == "full 3"
+  expect summary_under([], "ccc-") == "full 3"
+}
+
+test "past errors cost the levels of the plan that's now in force" {
+  expect summary_under([1, 2, 3], "ccccm") == "second 0"
+  expect summary_under([4], "ccccm") == "full 0"
+  expect summary_under([1, 2, 3], "ccccx") == "full 0"
+}
+
+test "an audit that was out at an adoption still holds back the run, and then counts" {
+  var track = track_after("c".repeat(20) + "s" + "c".repeat(50))
+  track.adopt_runs([20, 21, 71])
+  expect track.summary() == "first 20"
+  track.audit(20, :clean)
+  expect track.summary() == "third 71"
+}
+
+test "a recall reaches across adoptions" {
+  var track = track_after("cc-")
+  track.adopt_runs([1])
+  track.work("-")
+  track.adopt_runs([])
+  track.work("-x")
+  expect track.letters() == "ccrrsx"
 }
