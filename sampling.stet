@@ -1,11 +1,12 @@
 // Moves data entry clerks between full checking and lighter sampling, and recalls unchecked work
 // after a critical error. Make a Ladder of the levels and an Office from it, and tell the office of
-// each finished item and each audit. It uses no files and no clock.
+// each finished item, each audit and each Plan that's adopted. It uses no files and no clock.
 pub module
 
 import ./src/draw
 import ./src/ladder
 import ./src/office
+import ./src/plan
 import ./src/status
 
 pub type Percent = ladder.Percent
@@ -15,6 +16,7 @@ pub type InvalidLevel = ladder.InvalidLevel
 pub type Flaw = ladder.Flaw
 
 pub type Seed = draw.Seed
+pub type Plan = plan.Plan
 pub type Office = office.Office
 pub type Assignment = office.Assignment
 pub type ClerkLevel = office.ClerkLevel

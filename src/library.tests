@@ -1,5 +1,5 @@
 // Imports the library by its name, and so sees only what another project would.
-import sampling { Assignment, InvalidLevel, Ladder, Level, Office, Refusal }
+import sampling { Assignment, InvalidLevel, Ladder, Level, Office, Plan, Refusal }
 
 test "a clean audit earns lighter checking, as the README shows" {
   ladder = Ladder([
@@ -12,6 +12,18 @@ test "a clean audit earns lighter checking, as the README shows" {
 
   office.audit("INV-101", :clean)
   expect office.levels()[0].level.name == "light"
+}
+
+test "a caller can adopt other levels and another seed, as the README shows" {
+  full = Level { name: "full", percent: 100, clean_run: 0 }
+  var office = Office(Ladder([full, Level { name: "light", percent: 10, clean_run: 1 }]), "cebu")
+  office.finish("INV-101", Assignment { clerk: "Ana", task: "totals" })
+  office.audit("INV-101", :clean)
+
+  strict = Plan { name: "strict", ladder: Ladder([full]), seed: "mactan" }
+  office.adopt(strict, "totals")
+  expect office.levels()[0].level.name == "full"
+  expect office.plan_for("totals").name == "strict"
 }
 
 test "a caller's names are compared exactly, even if they differ only in capitals" {

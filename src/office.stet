@@ -1,5 +1,5 @@
-// The library's front door. Tell an Office of each finished item and each audit as it happens, and
-// ask it at any time for the clerks' levels and the queue.
+// The library's front door. Tell an Office of each finished item, each audit and each change of
+// plan as it happens, and ask it at any time for the clerks' levels and the queue.
 import cost
 import ./draw { Seed, draw }
 import ./ladder { Ladder, Level }
@@ -19,6 +19,7 @@ pub table Refusal  | message: Str {
   already_finished | "this item has already been finished"
   not_finished     | "this item hasn't been finished"
   already_audited  | "this item has already been audited"
+  unknown_task     | "no item has been finished on this task"
 }
 
 Refusal is Shown {
@@ -28,13 +29,18 @@ Refusal is Shown {
 // Where an item's status is kept: the position of its track in `tracks`, and its own in that track.
 data Place { track: Size, position: Size }
 
-// Nothing is removed from either map, so positions stay valid and `places` stays in work order.
+// Nothing is removed from `tracks` or `places`, so positions stay valid and `places` stays in work
+// order.
 pub type Office {
-  plan: Frozen<Plan>,
+  pub readonly general_plan: Frozen<Plan>,  // in force for each task that has none of its own
+  task_plans: Map<Text, Frozen<Plan>> = Map(),
   tracks: Map<Assignment, Track> = Map(),
   places: Map<Text, Place> = Map(),
 }
-  claim every _, track in @tracks { track.plan == @plan }
+  claim every assignment, track in @tracks {
+    track.plan == (@task_plans.get(assignment.task) else @general_plan)
+  }
+
   claim every _, place in @places {
     place.track < @tracks.size and place.position < @tracks.value_at(place.track).statuses.size
   }
@@ -52,8 +58,17 @@ spec fn Office.history(self, assignment: Assignment) -> [Status] {
 // How many items, of any clerk, were finished before this one.
 spec fn Office.work_order(self, item: Str) -> Int { @places.position(item) else -1 }
 
+// What all of a clerk's items on a task earn under the plan that's now in force for it.
+spec fn Office.earned(self, assignment: Assignment) -> rules.Earned {
+  rules.earned(@plan_for(assignment.task).ladder.levels, @history(assignment))
+}
+
 spec fn Office.earned_level(self, assignment: Assignment) -> Level {
-  @plan.ladder.levels[rules.earned(@plan.ladder.levels, @history(assignment)).rung]
+  @plan_for(assignment.task).ladder.levels[@earned(assignment).rung]
+}
+
+spec fn Office.has_task(self, task: Str) -> Bool {
+  any assignment, _ in @tracks { assignment.task == task }
 }
 
 // Whether a critical error in the item `faulty` recalls the item `other`.
@@ -66,10 +81,20 @@ spec fn Office.recalls(self, faulty: Str, other: Str) -> Bool {
 }
 
 pub fn Office.new(take ladder: Ladder, take seed: Seed) -> Office {
-  claim result.plan.ladder == old ladder and result.plan.seed == old seed
+  claim every task: Text {
+    result.plan_for(task).ladder == old ladder and result.plan_for(task).seed == old seed
+  }
+
   claim result.tracks.is_empty() and result.places.is_empty()
 
-  Office { plan: Frozen.of(Plan { ladder, seed }) }
+  Office.starting_with(Plan { ladder, seed })
+}
+
+pub fn Office.starting_with(take plan: Plan) -> Office {
+  claim every task: Text { result.plan_for(task) == old plan }
+  claim result.tracks.is_empty() and result.places.is_empty()
+
+  Office { general_plan: Frozen.of(plan) }
 }
 
 // Records a finished item, and queues it if it's selected.
@@ -78,11 +103,12 @@ pub fn Office.finish(edit self, item: Str, assignment: Assignment) fails Refusal
   spec has_blank = item.is_blank() or assignment.clerk.is_blank() or assignment.task.is_blank()
   claim fails == (has_blank or before.status(item) is not none)
   claim if fails { identical(self, before) }
-  claim @plan == before.plan
+  claim every task: Text { @plan_for(task) == before.plan_for(task) }
 
   // The item goes at the end of its clerk's work, and only its draw and their level select it.
   claim if succeeds {
-    is_selected = draw(@plan.seed, item) < before.earned_level(assignment).percent
+    seed = before.plan_for(assignment.task).seed
+    is_selected = draw(seed, item) < before.earned_level(assignment).percent
     status: Status = if is_selected { :queued(:check) } else { :unchecked }
     @status(item) == status
       and @assignment(item) == assignment
@@ -122,11 +148,11 @@ pub fn Office.finish(edit self, item: Str, assignment: Assignment) fails Refusal
 
   if @places.has(item) { fail Refusal.already_finished }
 
-  if not @tracks.has(assignment) { @tracks[assignment] = Track(@plan) }
+  if not @tracks.has(assignment) { @tracks[assignment] = Track(@shared_plan(assignment.task)) }
   index = @tracks.position(assignment) else panic("the track was just added")
   edit track = @tracks.value_at(index)
   @places[item] = Place { track: index, position: track.statuses.size }
-  track.finish(draw(@plan.seed, item))
+  track.finish(draw(track.plan.seed, item))
 }
 
 // Records an audit's result, however late it is, and whether or not the item was in the queue.
@@ -173,6 +199,46 @@ pub fn Office.audit(edit self, item: Str, verdict: Verdict) fails Refusal {
   @tracks.value_at(place.track).audit(place.position, verdict)
 }
 
+// Puts a plan in force from now on, for one task that has a finished item, or else for every task.
+// The levels of its clerks are worked out again, so this takes longer as their work grows.
+pub fn Office.adopt(edit self, take plan: Plan, task: Str? = none) fails Refusal {
+  spec before = old self
+  claim fails == (task is some(name) and not before.has_task(name))
+  claim if fails { identical(self, before) }
+  claim if succeeds {
+    every other: Text {
+      @plan_for(other)
+        == if task is none or task == other { old plan } else { before.plan_for(other) }
+    }
+  }
+
+  // The past isn't rewritten: no item enters the queue, leaves it or changes its place in it.
+  claim every item: Text { @status(item) == before.status(item) }
+  claim every item: Text { @assignment(item) == before.assignment(item) }
+  claim identical(@places, before.places)
+  claim every assignment: Assignment { @history(assignment) == before.history(assignment) }
+
+  adopted = Frozen.of(plan)
+  if task is some(name) {
+    if not @tracks.any((assignment, _) => assignment.task == name) { fail Refusal.unknown_task }
+    @task_plans[name] = adopted
+  } else {
+    @task_plans.clear()
+    @general_plan = adopted
+  }
+
+  for assignment, edit track in @tracks {
+    if task is none or task == assignment.task { track.adopt(adopted) }
+  }
+}
+
+// The plan that's in force for this task, whether or not anyone has worked on it.
+pub fn Office.plan_for(self, task: Str) -> read Plan { @shared_plan(task).value }
+
+fn Office.shared_plan(self, task: Str) -> read Frozen<Plan> {
+  @task_plans.get(task) else @general_plan
+}
+
 // Returns none for an item that hasn't been finished.
 pub fn Office.status(self, item: Str) -> Status? {
   // The other claims rely on this: it's the status that counts toward the clerk's level.
@@ -202,7 +268,7 @@ pub fn Office.levels(self) -> List<ClerkLevel> {
 
   claim every row in result {
     row.level == @earned_level(row.assignment)
-      and row.clean_run == rules.earned(@plan.ladder.levels, @history(row.assignment)).clean_run
+      and row.clean_run == @earned(row.assignment).clean_run
   }
 
   // It's sorted, and no clerk has two rows for a task.

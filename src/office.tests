@@ -83,3 +83,54 @@ test "a refused event changes nothing" {
   expect office.status("a") == :audited(:clean)
   expect office.status("c") is none
 }
+
+// Its lighter level selects every item that these tests finish.
+fn plan_named(name: Str, clean_run: Int) -> Plan {
+  levels: List<Level> = [
+    Level { name: "full", percent: 100, clean_run: 0 },
+    Level { name: "most", percent: 99, clean_run },
+  ]
+  Plan { name, ladder: Ladder(levels), seed: "cebu" }
+}
+
+test "a plan for one task covers its clerks, present and future, and no other task" {
+  var office = new_office()
+  office.promote(ana_totals)
+  office.promote(ana_vendors)
+  office.adopt(plan_named("feb", 1), "totals")
+  office.promote(ben_totals)
+  expect office.levels_summary() == "Ana totals most, Ana vendors half, Ben totals most"
+  expect office.plan_for("totals").name == "feb" and office.plan_for("dates").name == ""
+}
+
+test "a plan for every task covers those with their own, and those not yet seen" {
+  var office = new_office()
+  office.promote(ana_totals)
+  office.adopt(plan_named("feb", 1))
+  office.adopt(plan_named("strict", 2), "totals")
+  office.promote(ana_vendors)
+  expect office.levels_summary() == "Ana totals full, Ana vendors most"
+
+  office.adopt(plan_named("feb", 1))
+  office.promote(ben_totals)
+  expect office.levels_summary() == "Ana totals most, Ana vendors most, Ben totals most"
+}
+
+test "a plan selects only the items that are finished while it's in force" {
+  var office = new_office()
+  office.promote(ana_totals)
+  for item in ["a", "d"] { office.finish(item, ana_totals) }
+  office.adopt(plan_named("feb", 1))
+  office.finish("b", ana_totals)
+  office.adopt(new_office().plan_for("totals"))
+  office.finish("c", ana_totals)
+  expect office.queue_summary() == "check d, check b"
+}
+
+test "a plan for a task that nobody has worked on is refused, and changes nothing" {
+  var office = new_office()
+  office.promote(ana_totals)
+  task = each("vendors", "Totals", "totals ", "Ana", "")
+  expect office.adopt(plan_named("feb", 1), task) fails :unknown_task
+  expect office.levels_summary() == "Ana totals half" and office.plan_for(task).name == ""
+}
