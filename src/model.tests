@@ -2,15 +2,44 @@
 // works everything out afresh. The model calls none of the library's code. The library is imported
 // by its name, so all that's compared here is within another project's reach.
 import random
-import sampling { Action, Assignment, ClerkLevel, Ladder, Level, Office, QueueEntry, Verdict }
+import sampling { Action, Assignment, ClerkLevel, Ladder, Level, Office, Plan, QueueEntry, Verdict }
 import sha256
 
-const levels: List<Level> = [
-  Level { name: "full", percent: 100, clean_run: 0 },
+const full = Level { name: "full", percent: 100, clean_run: 0 }
+
+const usual_levels: List<Level> = [
+  full,
   Level { name: "most", percent: 60, clean_run: 1 },
   Level { name: "some", percent: 40, clean_run: 2 },
   Level { name: "few", percent: 20.5, clean_run: 5 },
 ]
+
+// These have two of the same names, in other places.
+const strict_levels: List<Level> = [
+  full,
+  Level { name: "few", percent: 70, clean_run: 3 },
+  Level { name: "most", percent: 30, clean_run: 8 },
+]
+
+table PlanName | seed: Str {
+  usual        | "seed"
+  reseeded     | "other"
+  strict       | "seed"
+  everything   | "third"
+}
+
+fn PlanName.levels(self) -> List<Level> {
+  match self {
+    :usual | :reseeded => usual_levels
+    :strict => strict_levels
+    :everything => [full]
+  }
+}
+
+fn PlanName.plan(self) -> Plan { Plan { name: @name, ladder: Ladder(@levels()), seed: @seed } }
+
+type Task = totals | vendors | dates  // Nobody ever works on dates.
+data Adoption { plan: PlanName, task: Task? }
 
 // These are in the order that an Office lists them.
 const assignments: List<Assignment> = [
@@ -23,9 +52,15 @@ data Item { id: Text, assignment: Assignment, asked: Action?, verdict: Verdict? 
 
 fn Item.is_waiting(self) -> Bool { @asked is not none and @verdict is none }
 
-type Model { items: List<Item> = [] }
+type Model { items: List<Item> = [], adoptions: List<Adoption> = [] }
+
+fn Model.plan(self, task: Str) -> PlanName {
+  latest = @adoptions.last_where(adoption => adoption.task is none or adoption.task?.name == task)
+  latest?.plan else :usual
+}
 
 fn Model.level(self, assignment: Assignment) -> ClerkLevel {
+  levels = @plan(assignment.task).levels()
   var rung = 0, clean_run = 0, is_held = false
   for item in @items.filter(item => item.assignment == assignment) {
     if item.is_waiting() { is_held = true }
@@ -62,7 +97,8 @@ fn Model.queue(self) -> List<QueueEntry> {
 
 fn Model.finish(edit self, id: Str, assignment: Assignment) {
   var ticket = 0
-  for byte in sha256.sha256("seed:{id}")[..8] { ticket = (ticket * 256 + byte) % 10_000 }
+  seed = @plan(assignment.task).seed
+  for byte in sha256.sha256("{seed}:{id}")[..8] { ticket = (ticket * 256 + byte) % 10_000 }
   is_selected = ticket < @level(assignment).level.percent.units
   @items.push(Item { id, assignment, asked: if is_selected { :check } else { none } })
 }
@@ -83,7 +119,11 @@ fn Model.audit(edit self, audited: Int, verdict: Verdict) {
 type AssignmentIndex = Int where 0 <= it < 3
 
 // An audit's number picks one of the items that it could apply to.
-type Step = finish(AssignmentIndex) | audit_queued(u16, Verdict) | audit_any(u16, Verdict)
+type Step =
+  | finish(AssignmentIndex)
+  | audit_queued(u16, Verdict)
+  | audit_any(u16, Verdict)
+  | adopt(Adoption)
 
 fn Model.pick(self, number: u16, is_candidate: fn(Item) -> Bool) -> Int? {
   var candidates = List<Int>()
@@ -96,7 +136,7 @@ fn Model.pick(self, number: u16, is_candidate: fn(Item) -> Bool) -> Int? {
 
 // Returns the model as the steps leave it.
 fn compare(steps: [Step]) -> Model {
-  var office = Office(Ladder(levels), "seed"), model = Model {}
+  var office = Office.starting_with(PlanName.usual.plan()), model = Model {}
   for count, step in steps {
     match step {
       :finish(index) => {
@@ -113,10 +153,22 @@ fn compare(steps: [Step]) -> Model {
         office.audit(model.items[index].id, verdict)
         model.audit(index, verdict)
       }
+      :adopt(adoption) => {
+        task = adoption.task?.name
+        if task is none or model.items.any(item => item.assignment.task == task) {
+          office.adopt(adoption.plan.plan(), task)
+          model.adoptions.push(adoption)
+        } else {
+          expect office.adopt(adoption.plan.plan(), task) fails :unknown_task
+        }
+      }
     }
 
     expect office.levels() == model.levels()
     expect office.queue() == model.queue()
+    for task in Task.all {
+      expect office.plan_for(task.name).name == model.plan(task.name).name
+    }
   }
 
   model
@@ -124,9 +176,15 @@ fn compare(steps: [Step]) -> Model {
 
 test "an office agrees with the model" (steps: List<Step>) { _ = compare(steps) }
 
+fn draw_adoption(edit rng: random.Rng) -> Step {
+  plan = PlanName.all[rng.below(PlanName.all.size)]
+  :adopt(Adoption { plan, task: Task.all.get(rng.below(Task.all.size + 1)) })
+}
+
 // Generated steps are mostly errors, so they seldom reach the light levels or a recall.
 test "an office agrees with the model over long shifts of mostly clean work" {
   var rng = random.new(2027), recalled = 0, at_lightest = 0
+  has_adoptions = each(false, true)
   for _ in 0..40 {
     var steps = List<Step>()
     for _ in 0..250 {
@@ -142,6 +200,8 @@ test "an office agrees with the model over long shifts of mostly clean work" {
         1..=8 => :audit_queued(number, verdict)
         else => :finish(rng.below(3))
       })
+
+      if has_adoptions and rng.below(20) == 0 { steps.push(draw_adoption(edit rng)) }
     }
 
     model = compare(steps)
@@ -155,6 +215,7 @@ test "an office agrees with the model over long shifts of mostly clean work" {
 // The shifts above are too short to need more than a few nodes of a tally.
 test "an office agrees with the model when audits reach far back in one clerk's history" {
   var rng = random.new(each(0..4)), steps = List<Step>()
+  has_adoptions = each(false, true)
   for _ in 0..300 { steps.append([:finish(0), :audit_queued(0, :clean)]) }
   for _ in 0..200 {
     verdict: Verdict = match rng.below(40) {
@@ -165,6 +226,7 @@ test "an office agrees with the model when audits reach far back in one clerk's 
 
     steps.append([:audit_any(u16(rng.below(1000)), verdict), :finish(0)])
     for _ in 0..rng.below(4) { steps.push(:audit_queued(u16(rng.below(1000)), :clean)) }
+    if has_adoptions and rng.below(10) == 0 { steps.push(draw_adoption(edit rng)) }
   }
 
   expect compare(steps).items.count(item => item.asked == :recheck) > 16
