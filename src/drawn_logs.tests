@@ -4,6 +4,7 @@ import random
 import ./input
 import ./ladder { Ladder, Level, Percent }
 import ./office { Assignment, Office }
+import ./plan { Plan }
 import ./status { Verdict }
 
 type Column = event | item | clerk | task | result | note
@@ -286,7 +287,7 @@ test "a log is refused at its first slip of capitals, and only for one" (
 data Gap { hundredths: u8, clean_audits: u16 }
 type Gaps = List<Gap> where it.size <= 20
 
-test "each line of drawn levels reaches the ladder" (layout: Layout, gaps: Gaps) {
+fn levels_with(gaps: Gaps) -> List<Level> {
   var levels: List<Level> = [Level { name: "full", percent: 100, clean_run: 0 }]
   for index, gap in gaps {
     levels.push(Level {
@@ -296,6 +297,11 @@ test "each line of drawn levels reaches the ladder" (layout: Layout, gaps: Gaps)
     })
   }
 
+  levels
+}
+
+test "each line of drawn levels reaches the ladder" (layout: Layout, gaps: Gaps) {
+  levels = levels_with(gaps)
   var order = [0, 1, 2, 3], rng = random.new(layout.shuffle)
   rng.shuffle(edit order)
   var rows: List<List<Text>> = [["Level", "percent", "CLEAN_RUN", "note"]]
@@ -305,5 +311,38 @@ test "each line of drawn levels reaches the ladder" (layout: Layout, gaps: Gaps)
   }
 
   lines = rows.map(row => order.map(column => layout.cell(row[column])).join(","))
-  expect input.read_ladder(lines.join("\n")).levels == levels
+  expect input.read_plans(lines.join("\n"), "seed")
+    == [Plan { ladder: Ladder(levels), seed: "seed" }]
+}
+
+data DrawnPlan { gaps: Gaps, seed: Name?, repeats_seed: Bool }
+type DrawnPlans = List<DrawnPlan> where 1 <= it.size <= 7
+
+test "each line of drawn plans reaches its plan, however they're interleaved" (
+  layout: Layout,
+  drawn: DrawnPlans,
+) {
+  var turns = List<Int>(), order = [0, 1, 2, 3, 4], rng = random.new(layout.shuffle)
+  for index, plan in drawn { turns.grow_by(plan.gaps.size + 1, index) }
+  rng.shuffle(edit turns)
+  rng.shuffle(edit order)
+
+  var rows: List<List<Text>> = [["PLAN", "level", "percent", "clean_run", "Seed"]]
+  var expected = List<Plan>()
+  for turn, index in turns {
+    name = Name.all[index].value
+    seed = drawn[index].seed?.value
+    levels = levels_with(drawn[index].gaps)
+    rung = turns[..turn].count(earlier => earlier == index)
+    if rung == 0 {
+      expected.push(Plan { name, ladder: Ladder(levels), seed: seed else "seed" })
+    }
+
+    level = levels[rung]
+    seed_cell = if rung == 0 or drawn[index].repeats_seed { seed else "" } else { "" }
+    rows.push([name, level.name, "{level.percent}", "{level.clean_run}", seed_cell])
+  }
+
+  lines = rows.map(row => order.map(column => layout.cell(row[column])).join(","))
+  expect input.read_plans(lines.join("\n"), "seed") == expected
 }

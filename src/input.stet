@@ -1,7 +1,9 @@
 // Reads the quality lead's two CSV files: the levels and the log.
 import unicode
+import ./draw { Seed }
 import ./ladder { Ladder, Level, Percent }
 import ./office { Assignment, Office }
+import ./plan { Plan }
 import ./sheet { InvalidLine, Sheet }
 import ./spellings { Spellings }
 import ./status { Verdict }
@@ -12,30 +14,56 @@ type Event = finished | audited
 data LogColumns { event: Size, item: Size, clerk: Size, task: Size, result: Size }
 data LogRow { event: Event, item: Str, clerk: Str, task: Str, result: Verdict? }
 
-pub fn read_ladder(text: Str) -> Ladder {
-  // No line is lost: there's a level for each one after the header that isn't blank.
-  claim if succeeds { result.levels.size == sheet.rows_of(text).size - 1 }
+// The rows of one plan. `seed` is the first one's, and may be blank.
+data Draft { seed: Text, levels: List<Level> = [], lines: List<Int> = [] }
 
-  var rows = Sheet(text), levels = List<Level>(), lines = List<Int>()
+// The plans come in the order of their first rows. A file with no plan column has one, with no
+// name.
+pub fn read_plans(text: Str, default_seed: Seed) -> List<Plan> {
+  claim if succeeds { result.size > 0 }
+
+  // No line is lost: there's a level for each one after the header that isn't blank.
+  claim if succeeds {
+    result.sum(plan => plan.ladder.levels.size) == sheet.rows_of(text).size - 1
+  }
+
+  var rows = Sheet(text), drafts = Map<Text, Draft>()
   name_column = rows.column("level")
   percent_column = rows.column("percent")
   run_column = rows.column("clean_run")
+  plan_column = rows.optional_column("plan")
+  seed_column = if plan_column is none { none } else { rows.optional_column("seed") }
   while rows.next() {
+    plan = if plan_column is some(column) { rows.cell(column) } else { "" }
+    if plan_column is not none and plan.is_blank() { fail rows.mistake("a level needs a plan") }
+
+    seed = if seed_column is some(column) { rows.cell(column) } else { "" }
+    edit draft = drafts.get_or_insert_by(plan, () => Draft { seed })
+    if not seed.is_blank() and seed != draft.seed {
+      fail bad_cell(rows, "seed", "blank, or the same as on the plan's first row")
+    }
+
     percent = read_number<Percent>(rows.cell(percent_column))
       else fail bad_cell(rows, "percent", "a number with at most 2 decimal places")
     clean_run = read_number<Whole>(rows.cell(run_column))?.units
       else fail bad_cell(rows, "clean_run", "a whole number")
-    levels.push(Level { name: rows.cell(name_column), percent, clean_run })
-    lines.push(rows.line)
+    draft.levels.push(Level { name: rows.cell(name_column), percent, clean_run })
+    draft.lines.push(rows.line)
   }
 
-  if levels.is_empty() {
+  if drafts.is_empty() {
     fail InvalidLine { line: rows.header_line, reason: "no level follows the header" }
   }
 
-  Ladder(levels) catch invalid {
-    fail InvalidLine { line: lines[invalid.index], reason: invalid.flaw.message }
+  drafts.map((name, draft) => draft.plan(name, default_seed))
+}
+
+fn Draft.plan(self, name: Str, default_seed: Seed) -> Plan {
+  ladder = Ladder(@levels) catch invalid {
+    fail InvalidLine { line: @lines[invalid.index], reason: invalid.flaw.message }
   }
+
+  Plan { name, ladder, seed: if @seed.is_blank() { default_seed } else { @seed } }
 }
 
 // `read` alone would also take an exponent, as in 1e1.

@@ -16,9 +16,10 @@ type Command =
   | queue(Inputs)   // print the items to check or recheck, oldest first
 
 data Inputs {
-  levels: cli.File,  // a CSV file with the columns level, percent and clean_run
-  log: cli.File,     // a CSV file with the columns event, item, clerk, task and result
-  seed: Seed,        // decides which items are sampled; use the same one on every run
+  // a CSV file with the columns level, percent, clean_run and maybe plan and seed
+  levels: cli.File,
+  log: cli.File,  // a CSV file with the columns event, item, clerk, task and result
+  seed: Seed,     // decides the samples of a plan with no seed; use the same one on every run
 }
 
 Command is cli.Cli
@@ -32,22 +33,24 @@ spec fn was_read(file: cli.File, contents: Str) -> Bool {
 
 fn load(inputs: Inputs) -> Office {
   // The office gets the seed and the two files that the command line names.
-  claim before Office.new(ladder, seed) {
-    seed == inputs.seed and any input.read_ladder(text) returned parsed {
-      parsed == ladder and was_read(inputs.levels, text)
-    }
+  claim before input.read_plans(text, seed) {
+    was_read(inputs.levels, text) and seed == inputs.seed
+  }
+
+  claim before Office.starting_with(plan) {
+    any input.read_plans(_, _) returned parsed { parsed.first() == plan }
   }
 
   claim before input.replay(_, log) { was_read(inputs.log, log) }
   claim if succeeds { input.replay.calls.size == 1 and input.replay never failed }
 
   levels = io.read_text(inputs.levels.path())
-  ladder = input.read_ladder(levels) catch problem {
+  plans = input.read_plans(levels, inputs.seed) catch problem {
     fail InvalidFile { path: "{inputs.levels.path()}", problem }
   }
 
   log = io.read_text(inputs.log.path())
-  var office = Office(ladder, inputs.seed)
+  var office = Office.starting_with(plans[0])
   input.replay(edit office, log) catch problem {
     fail InvalidFile { path: "{inputs.log.path()}", problem }
   }

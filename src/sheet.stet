@@ -90,6 +90,11 @@ pub fn Sheet.column(self, name: Str) -> Size {
   position
 }
 
+// The same, for a column that the header may leave out.
+pub fn Sheet.optional_column(self, name: Str) -> Size? {
+  if @header.any(heading => heading == name) { @column(name) } else { none }
+}
+
 // Moves to the next row that isn't blank, or returns false if there's none.
 pub fn Sheet.next(edit self) -> Bool {
   claim @header == old @header
