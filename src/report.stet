@@ -11,14 +11,20 @@ spec fn shows(text: Str, rows: [List<Text>]) -> Bool {
   csv.is_written_table(text, rows, ',', true) and csv.is_formula_free(text)
 }
 
-spec fn levels_table(rows: [ClerkLevel]) -> List<List<Text>> {
-  [levels_header] + rows.map(row => [
+spec fn levels_table(office: Office, rows: [ClerkLevel]) -> List<List<Text>> {
+  [levels_header + if office.general_plan.name == "" { [] } else { ["plan"] }]
+    + rows.map(row => levels_row(office, row))
+}
+
+spec fn levels_row(office: Office, row: ClerkLevel) -> List<Text> {
+  plan = office.plan_for(row.assignment.task).name
+  [
     row.assignment.clerk,
     row.assignment.task,
     row.level.name,
     percent_text(row.level.percent),
     "{row.clean_run}",
-  ])
+  ] + if office.general_plan.name == "" { [] } else { [plan] }
 }
 
 spec fn queue_table(entries: [QueueEntry]) -> List<List<Text>> {
@@ -31,20 +37,24 @@ spec fn queue_table(entries: [QueueEntry]) -> List<List<Text>> {
 }
 
 pub fn levels(office: Office) -> Text {
-  claim shows(result, levels_table(office.levels()))
+  claim shows(result, levels_table(office, office.levels()))
 
-  var table = Table(levels_header)
+  // Plans have names exactly when the levels file has a plan column.
+  shows_plan = office.general_plan.name != ""
+  var table = Table(if shows_plan { levels_header + ["plan"] } else { levels_header })
   rows = office.levels()
   for index, row in rows {
-    invariant table.rows == levels_table(rows[..index])
+    invariant table.rows == levels_table(office, rows[..index])
 
-    table.add_row([
+    cells = [
       row.assignment.clerk,
       row.assignment.task,
       row.level.name,
       percent_text(row.level.percent),
       "{row.clean_run}",
-    ])
+      office.plan_for(row.assignment.task).name,
+    ]
+    table.add_row(if shows_plan { cells[..] } else { cells[..levels_header.size] })
   }
 
   table.into_text()

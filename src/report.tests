@@ -1,5 +1,6 @@
 import ./ladder { Ladder, Level }
 import ./office { Assignment }
+import ./plan { Plan }
 
 // Names are made of the pieces that CSV or a spreadsheet treats specially.
 table Piece | text: Str {
@@ -72,4 +73,21 @@ test "the levels' report reads back as the levels" (works: List<Work>, level_nam
     expect rows[index]
       == [row.assignment.clerk, row.assignment.task, row.level.name, percent, "{row.clean_run}"]
   }
+}
+
+test "with named plans, each row of the levels ends with its task's" (
+  works: List<Work>,
+  general: Pieces,
+  own: Pieces,
+) {
+  var office = office_after(works, [])
+  plan = Plan { ..office.general_plan.value, name: name_of(general, "x") }
+  office.adopt(plan)
+  own_task = works.first().map(work => name_of(work.task, "x"))
+  if own_task is some(task) { office.adopt(Plan { ..plan, name: name_of(own, "y") }, task) }
+
+  expect levels(office).starts_with("clerk,task,level,percent,clean_run,plan\n")
+  expected = read_back(levels(office_after(works, [])))
+    .map(row => row + [if row[1] == own_task { name_of(own, "y") } else { plan.name }])
+  expect read_back(levels(office)) == expected
 }
