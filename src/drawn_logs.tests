@@ -60,15 +60,24 @@ table Name  | value: Str {
 // An audit's number picks one of the items that haven't been audited.
 data Audit { number: u8, verdict: Verdict, names_clerk: Bool, names_task: Bool }
 
-type Line = finished(clerk: Name, task: Name, note: Name?) | audited(Audit) | cleared | empty
+type Line =
+  | finished(clerk: Name, task: Name, note: Name?)
+  | audited(Audit)
+  | adopted(plan: Name, task: Name?)
+  | cleared
+  | empty
 
-fn new_office() -> Office {
+fn plan_named(name: Name) -> Plan {
   levels: List<Level> = [
     Level { name: "full", percent: 100, clean_run: 0 },
-    Level { name: "light", percent: 30, clean_run: 1 },
+    Level { name: "light", percent: 30, clean_run: 1 + Int(name) % 3 },
   ]
-  Office(Ladder(levels), "seed")
+  Plan { name: name.value, ladder: Ladder(levels), seed: "seed of {name.name}" }
 }
+
+const plans: List<Plan> = Name.all.map(plan_named)
+
+fn new_office() -> Office { Office.starting_with(plan_named(:plain)) }
 
 // The rows written so far, and an office that was told of the same events.
 type Log { layout: Layout, office: Office, rows: List<Text> = [], items: List<Text> = [] }
@@ -113,6 +122,19 @@ fn Log.add_audited(edit self, audit: Audit) {
   }))
 }
 
+// Leaves out a line for a task that nobody has worked on, which a good log doesn't have.
+fn Log.add_adopted(edit self, plan: Name, task: Str?) {
+  if task is not none and not @office.levels().any(row => row.assignment.task == task) { return }
+
+  @office.adopt(plan_named(plan), task)
+  @rows.push(@layout.row(column => match column {
+    :event => "adopted"
+    :item => plan.value
+    :task => task else ""
+    :clerk | :result | :note => ""
+  }))
+}
+
 fn write_log(layout: Layout, lines: [Line]) -> Log {
   var log = Log { layout, office: new_office() }
   for line in lines {
@@ -120,6 +142,7 @@ fn write_log(layout: Layout, lines: [Line]) -> Log {
       :finished(clerk, task, note) =>
         log.add_finished(Assignment { clerk: clerk.value, task: task.value }, note?.value else "")
       :audited(audit) => log.add_audited(audit)
+      :adopted(plan, task) => log.add_adopted(plan, task?.value)
       :cleared => log.rows.push(layout.row(_ => ""))
       :empty => log.rows.push("")
     }
@@ -134,13 +157,17 @@ fn Log.expect_same_as(self, office: Office) {
     expect office.assignment(item) == @office.assignment(item)
   }
 
+  for task in Name.all {
+    expect office.plan_for(task.value) == @office.plan_for(task.value)
+  }
+
   expect office.levels() == @office.levels()
   expect office.queue() == @office.queue()
 }
 
 fn Log.expect_to_read_back(self) {
   var office = new_office()
-  input.replay(edit office, @layout.file(@rows))
+  input.replay(edit office, plans, @layout.file(@rows))
   @expect_same_as(office)
 }
 
@@ -178,7 +205,7 @@ test "a row with one cell filled is refused at its line, and the lines before it
   stray_line = 2 + log.rows.size
 
   var office = new_office()
-  input.replay(edit office, log.layout.file(log.rows + [stray_row])) catch invalid {
+  input.replay(edit office, plans, log.layout.file(log.rows + [stray_row])) catch invalid {
     expect invalid.line == stray_line
     log.expect_same_as(office)
     return
@@ -224,7 +251,7 @@ test "a line break in any cell of any row is refused at the line where the cell 
   }
 
   var office = new_office()
-  input.replay(edit office, text) catch invalid {
+  input.replay(edit office, plans, text) catch invalid {
     expect invalid.line == line and invalid.reason.contains("a cell can't span lines")
     return
   }
@@ -275,7 +302,7 @@ test "a log is refused at its first slip of capitals, and only for one" (
   }
 
   var office = new_office()
-  input.replay(edit office, layout.file(rows)) catch invalid {
+  input.replay(edit office, plans, layout.file(rows)) catch invalid {
     expect expected == invalid.text()
     return
   }

@@ -2,17 +2,18 @@
 import unicode
 import ./draw { Seed }
 import ./ladder { Ladder, Level, Percent }
-import ./office { Assignment, Office }
+import ./office { Assignment, Office, Refusal }
 import ./plan { Plan }
 import ./sheet { InvalidLine, Sheet }
 import ./spellings { Spellings }
 import ./status { Verdict }
 
 type Whole = Decimal(0)  // A spreadsheet may save 2 as 2.0, which isn't an Int's text.
-type Event = finished | audited
+type Event = finished | audited | adopted
 
 data LogColumns { event: Size, item: Size, clerk: Size, task: Size, result: Size }
 data LogRow { event: Event, item: Str, clerk: Str, task: Str, result: Verdict? }
+data UnknownPlan {}
 
 // The rows of one plan. `seed` is the first one's, and may be blank.
 data Draft { seed: Text, levels: List<Level> = [], lines: List<Int> = [] }
@@ -71,7 +72,9 @@ fn read_number<D: Decimal>(cell: Str) -> D? {
   if cell.has('e') or cell.has('E') { none } else { D.read(cell) }
 }
 
-spec fn events_told() -> Int { Office.finish.calls.size + Office.audit.calls.size }
+spec fn events_told() -> Int {
+  Office.finish.calls.size + Office.audit.calls.size + Office.adopt.calls.size
+}
 
 // Whether the log's event with this index, counting from 0, has this value under this heading.
 spec fn event_has(log: Str, index: Int, heading: Str, value: Str) -> Bool {
@@ -84,10 +87,12 @@ spec fn differ_only_in_capitals(name: Str, other: Str) -> Bool {
 }
 
 // Tells the office of each event in the log. If a line is refused, the ones before it stay applied.
-pub fn replay(edit office: Office, log: Str) {
+pub fn replay(edit office: Office, plans: [Plan], log: Str) {
   // No line is lost: the office accepts an event for each one after the header that isn't blank.
   claim if succeeds { events_told() == sheet.rows_of(log).size - 1 }
-  claim if succeeds { Office.finish never failed and Office.audit never failed }
+  claim if succeeds {
+    Office.finish never failed and Office.audit never failed and Office.adopt never failed
+  }
 
   // The events come in the order of the rows, and each says what its row does.
   claim before Office.finish(_, item, assignment) {
@@ -102,6 +107,17 @@ pub fn replay(edit office: Office, log: Str) {
     event_has(log, events_told(), "event", "audited")
       and event_has(log, events_told(), "item", item)
       and event_has(log, events_told(), "result", verdict.name)
+  }
+
+  claim before Office.adopt(_, plan, task) {
+    event_has(log, events_told(), "event", "adopted")
+      and event_has(log, events_told(), "item", plan.name)
+      and event_has(log, events_told(), "clerk", "")
+      and event_has(log, events_told(), "task", task else "")
+      and event_has(log, events_told(), "result", "")
+      and plans.has(plan)
+      and plan.name != ""
+      and task != ""
   }
 
   // No slip of capitals splits one clerk's work, or one task's, in two.
@@ -135,13 +151,18 @@ pub fn replay(edit office: Office, log: Str) {
       if tasks.add(row.task, rows.line) is some(line) { fail other_capitals(rows, "task", line) }
     }
 
-    apply(edit office, row) catch refusal { fail rows.mistake(refusal.message) }
+    apply(edit office, plans, row) catch refusal {
+      fail rows.mistake(match refusal {
+        Refusal(reason) => reason.message
+        UnknownPlan(_) => "the levels file has no such plan"
+      })
+    }
   }
 }
 
 fn read_log_row(rows: Sheet, columns: LogColumns) -> LogRow {
   event = Event.from_name(rows.cell(columns.event))
-    else fail bad_cell(rows, "event", "one of the allowed values (finished, audited)")
+    else fail bad_cell(rows, "event", "one of the allowed values (finished, audited, adopted)")
   result = Verdict.from_name(rows.cell(columns.result))
   if result is none and rows.cell(columns.result) != "" {
     fail bad_cell(rows, "result", "one of the allowed values (clean, minor, critical)")
@@ -168,11 +189,18 @@ fn find_mistake(office: Office, row: LogRow) -> Str? {
         (row.clerk == "" or row.clerk == keyed.clerk) and (row.task == "" or row.task == keyed.task)
       if agrees { none } else { "this item was finished by another clerk or on another task" }
     }
+    (:adopted, none) if row.clerk == "" => none
+    (:adopted, _) => "an adoption can't have a clerk or a result"
   }
 }
 
-fn apply(edit office: Office, row: LogRow) {
-  if row.result is some(verdict) {
+fn apply(edit office: Office, plans: [Plan], row: LogRow) {
+  if row.event is :adopted {
+    // The one plan of a file with no plan column has no name to adopt it by.
+    plan = plans.first_where(plan => plan.name == row.item and plan.name != "")
+      else fail UnknownPlan {}
+    office.adopt(plan, if row.task == "" { none } else { row.task })
+  } else if row.result is some(verdict) {
     office.audit(row.item, verdict)
   } else {
     office.finish(row.item, Assignment { clerk: row.clerk, task: row.task })

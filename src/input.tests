@@ -1,4 +1,5 @@
 const levels_header = "level,percent,clean_run\n"
+const plans_header = "plan,level,percent,clean_run,seed\n"
 const log_header = "event,item,clerk,task,result\n"
 
 // The levels of a file that has one plan.
@@ -10,7 +11,7 @@ fn read_ladder(text: Str) -> Ladder {
 
 fn office_after(log: Str) -> Office {
   var office = Office(read_ladder("{levels_header}full,100,0\nlight,2.5,1\n"), "cebu")
-  replay(edit office, log)
+  replay(edit office, read_plans("{plans_header}feb,full,100,0,\n", "cebu"), log)
   office
 }
 
@@ -50,8 +51,6 @@ test "a mistake in the levels is reported with its line" {
   expect levels_problem("{levels_header}full,100,99999999999999999999\n")
     == "line 2: clean_run: must be a whole number"
 }
-
-const plans_header = "plan,level,percent,clean_run,seed\n"
 
 fn plans_summary(text: Str) -> Text {
   summaries = read_plans(text, "cebu").map(
@@ -166,13 +165,32 @@ test "a mistake in the log is reported with its line" {
   expect third_line_problem("audited,a,,,bad")
     == "line 3: result: must be one of the allowed values (clean, minor, critical)"
   expect third_line_problem("Finished,b,Ana,totals,")
-    == "line 3: event: must be one of the allowed values (finished, audited)"
+    == "line 3: event: must be one of the allowed values (finished, audited, adopted)"
   expect third_line_problem(",b,Ana,totals,")
-    == "line 3: event: is empty, but must be one of the allowed values (finished, audited)"
+    == "line 3: event: is empty, but must be one of the allowed values (finished, audited, adopted)"
   expect third_line_problem(each("audited,a", "audited,a,,,clean,", "finished,b,Uy, Ben,totals,"))
     == "line 3: a row has a different number of cells than the header"
   expect third_line_problem(`finished,5" disk,Ana,totals,`)
     == "line 3: an unquoted cell contains a quote"
+}
+
+test "a mistake in an adoption is reported with its line" {
+  expect third_line_problem(each("adopted,feb,,,", "adopted, feb ,, totals ,")) == "none"
+  expect third_line_problem(
+    each("adopted,feb,Ana,totals,", "adopted,feb,Ana,,", "adopted,feb,,,clean")
+  ) == "line 3: an adoption can't have a clerk or a result"
+  expect third_line_problem("adopted,{each("Feb", "a", "full", "")},,,")
+    == "line 3: the levels file has no such plan"
+  expect third_line_problem("adopted,feb,,{each("Totals", "dates")},\nfinished,b,Ana,dates,")
+    == "line 3: no item has been finished on this task"
+}
+
+test "a plan's name isn't an item's id" {
+  expect third_line_problem("adopted,feb,,,\naudited,feb,,,clean")
+    == "line 4: this item hasn't been finished"
+  expect third_line_problem(
+    "adopted,feb,,,\nfinished,feb,Ana,totals,\nadopted,feb,,,\naudited,feb,,,clean"
+  ) == "none"
 }
 
 test "a CR is refused unless it's part of a line ending" {
@@ -183,7 +201,7 @@ test "a CR is refused unless it's part of a line ending" {
 
 test "a byte-order mark is dropped only at the start of the file" {
   expect third_line_problem("\u{feff}finished,b,Ana,totals,")
-    == "line 3: event: must be one of the allowed values (finished, audited)"
+    == "line 3: event: must be one of the allowed values (finished, audited, adopted)"
 }
 
 test "a damaged log is read or refused, and never causes a panic" (position: u8, byte: u8?) {

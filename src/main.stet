@@ -41,7 +41,10 @@ fn load(inputs: Inputs) -> Office {
     any input.read_plans(_, _) returned parsed { parsed.first() == plan }
   }
 
-  claim before input.replay(_, log) { was_read(inputs.log, log) }
+  claim before input.replay(_, plans, log) {
+    was_read(inputs.log, log) and any input.read_plans(_, _) returned parsed { parsed == plans }
+  }
+
   claim if succeeds { input.replay.calls.size == 1 and input.replay never failed }
 
   levels = io.read_text(inputs.levels.path())
@@ -51,7 +54,7 @@ fn load(inputs: Inputs) -> Office {
 
   log = io.read_text(inputs.log.path())
   var office = Office.starting_with(plans[0])
-  input.replay(edit office, log) catch problem {
+  input.replay(edit office, plans, log) catch problem {
     fail InvalidFile { path: "{inputs.log.path()}", problem }
   }
 
