@@ -287,6 +287,245 @@ test "accents tell clerks apart, capitals tell items apart, and a clerk isn't a 
   })
 }
 
+fn write_plans_and_log(plans: [Str], lines: [Str]) {
+  write_file("levels.csv", "{plans.join("\n")}\n")
+  write_file("log.csv", "event,item,clerk,task,result\n{lines.join("\n")}\n")
+}
+
+test "a higher percent applies only to the items that are finished after it's adopted" {
+  plans = [
+    "plan,level,percent,clean_run",
+    "jan,full,100,0",
+    "jan,light,10,2",
+    "feb,full,100,0",
+    "feb,light,20,2",
+  ]
+  with_tool(() => {
+    write_plans_and_log(plans, [
+      "finished,A1,Ana,totals,",
+      "audited,A1,,,clean",
+      "finished,A3,Ana,totals,",
+      "audited,A3,,,clean",
+      "finished,A5,Ana,totals,",
+      "adopted,feb,,,",
+      "finished,A12,Ana,totals,",
+      "finished,A4,Ana,totals,",
+    ])
+    expect run_report("queue") == printed([
+      "item,clerk,task,action",
+      "A12,Ana,totals,check",
+    ])
+  })
+}
+
+test "a plan's seed applies while it's in force, and an earlier plan can come back" {
+  plans = [
+    "plan,level,percent,clean_run,seed",
+    "jan,full,100,0,",
+    "jan,light,10,2,",
+    "feb,full,100,0,mactan",
+    "feb,light,5,2,",
+  ]
+  with_tool(() => {
+    write_plans_and_log(plans, [
+      "finished,A1,Ana,totals,",
+      "audited,A1,,,clean",
+      "finished,A3,Ana,totals,",
+      "audited,A3,,,clean",
+      "finished,A9,Ana,totals,",
+      "adopted,feb,,,",
+      "finished,A6,Ana,totals,",
+      "finished,A2,Ana,totals,",
+      "adopted,jan,,,",
+      "finished,A12,Ana,totals,",
+      "finished,B9,Ana,totals,",
+    ])
+    expect run_report("queue") == printed([
+      "item,clerk,task,action",
+      "A9,Ana,totals,check",
+      "A6,Ana,totals,check",
+      "B9,Ana,totals,check",
+    ])
+  })
+}
+
+test "a plan for one task sets its clerks' levels by their audits, and not by the levels' names" {
+  plans = [
+    "plan,level,percent,clean_run",
+    "usual,full,100,0",
+    "strict,full,100,0",
+    "strict,reduced,50,2",
+    "usual,light,10,2",
+    "strict,light,20,4",
+  ]
+  with_tool(() => {
+    write_plans_and_log(plans, [
+      "finished,A1,Ana,totals,",
+      "audited,A1,,,clean",
+      "finished,A2,Ana,totals,",
+      "audited,A2,,,clean",
+      "finished,A3,Ana,totals,",
+      "audited,A3,,,clean",
+      "finished,A4,Ana,vendors,",
+      "audited,A4,,,clean",
+      "finished,A5,Ana,vendors,",
+      "audited,A5,,,clean",
+      "adopted,strict,,totals,",
+      "finished,B1,Ben,totals,",
+    ])
+    expect run_report("levels") == printed([
+      "clerk,task,level,percent,clean_run,plan",
+      "Ana,totals,reduced,50,3,strict",
+      "Ana,vendors,light,10,2,usual",
+      "Ben,totals,full,100,0,strict",
+    ])
+  })
+}
+
+test "a plan for every task replaces a task's own, and covers a task not yet seen" {
+  plans = [
+    "plan,level,percent,clean_run",
+    "slow,full,100,0",
+    "slow,light,10,5",
+    "all,full,100,0",
+    "quick,full,100,0",
+    "quick,reduced,50,1",
+    "quick,light,10,3",
+  ]
+  with_tool(() => {
+    write_plans_and_log(plans, [
+      "finished,A1,Ana,totals,",
+      "audited,A1,,,clean",
+      "finished,A2,Ana,totals,",
+      "audited,A2,,,clean",
+      "finished,A3,Ana,totals,",
+      "audited,A3,,,clean",
+      "finished,A4,Ana,totals,",
+      "audited,A4,,,minor",
+      "finished,B1,Ben,vendors,",
+      "finished,B2,Ben,vendors,",
+      "audited,B2,,,clean",
+      "adopted,all,,vendors,",
+      "adopted,quick,,,",
+      "finished,B3,Ben,dates,",
+      "audited,B3,,,clean",
+    ])
+    expect run_report("levels") == printed([
+      "clerk,task,level,percent,clean_run,plan",
+      "Ana,totals,reduced,50,0,quick",
+      "Ben,dates,reduced,50,1,quick",
+      "Ben,vendors,full,100,0,quick",
+    ])
+  })
+}
+
+test "a recall reaches back across an adoption" {
+  plans = [
+    "plan,level,percent,clean_run",
+    "jan,full,100,0",
+    "jan,light,10,2",
+    "feb,full,100,0",
+    "feb,light,10,5",
+  ]
+  with_tool(() => {
+    write_plans_and_log(plans, [
+      "finished,A1,Ana,totals,",
+      "audited,A1,,,clean",
+      "finished,A3,Ana,totals,",
+      "audited,A3,,,clean",
+      "finished,A4,Ana,totals,",
+      "finished,A5,Ana,totals,",
+      "adopted,feb,,totals,",
+      "finished,A6,Ana,totals,",
+      "finished,A7,Ana,totals,",
+      "audited,A6,,,critical",
+    ])
+    expect run_report("queue") == printed([
+      "item,clerk,task,action",
+      "A4,Ana,totals,recheck",
+      "A5,Ana,totals,recheck",
+      "A7,Ana,totals,check",
+    ])
+  })
+}
+
+test "an adoption for a task that no finished line has is refused" {
+  plans = [
+    "plan,level,percent,clean_run",
+    "jan,full,100,0",
+    "jan,light,10,2",
+    "feb,full,100,0",
+    "feb,light,20,2",
+  ]
+  with_tool(() => {
+    write_plans_and_log(plans, [
+      "finished,A1,Ana,totals,",
+      "audited,A1,,,clean",
+      "adopted,feb,,total,",
+    ])
+    expect run_report("levels")
+      == refused("log.csv: line 4: no item has been finished on this task")
+  })
+}
+
+test "an adoption has to spell its plan exactly" {
+  plans = [
+    "plan,level,percent,clean_run",
+    "jan,full,100,0",
+    "jan,light,10,2",
+    "feb,full,100,0",
+    "feb,light,20,2",
+  ]
+  with_tool(() => {
+    write_plans_and_log(plans, [
+      "finished,A1,Ana,totals,",
+      "adopted,Feb,,,",
+    ])
+    expect run_report("queue") == refused("log.csv: line 3: the levels file has no such plan")
+  })
+}
+
+test "a seed that's only on a plan's later row is refused, and isn't shown" {
+  plans = [
+    "plan,level,percent,clean_run,seed",
+    "jan,full,100,0,",
+    "jan,light,10,2,",
+    "feb,full,100,0,",
+    "feb,light,20,4,mactan",
+  ]
+  with_tool(() => {
+    write_plans_and_log(plans, ["finished,A1,Ana,totals,"])
+    expect run_report("queue")
+      == refused("levels.csv: line 5: seed: must be blank, or the same as on the plan's first row")
+  })
+}
+
+test "the levels report has a plan column exactly when the levels file does, even with no rows" {
+  with_tool(() => {
+    write_plans_and_log(["plan,level,percent,clean_run,seed", "jan,full,100,0,mactan"], [])
+    expect run_report("levels") == printed(["clerk,task,level,percent,clean_run,plan"])
+    write_plans_and_log(["level,percent,clean_run,seed", "full,100,0,mactan"], [])
+    expect run_report("levels") == printed(["clerk,task,level,percent,clean_run"])
+  })
+}
+
+test "the first plan's seed replaces --seed, but not in a file with no plan column" {
+  with_tool(() => {
+    rows = "level,percent,clean_run,seed\nfull,100,0,mactan,jan\nreduced,12.5,1,,jan\n"
+    write_file("levels.csv", rows.replace("seed", "seed,plan"))
+    expect sampled_with("cebu") == "4 23 26"
+    write_file("levels.csv", rows.replace("seed", "seed,note"))
+    expect sampled_with("cebu") == "2 6 10 12 24 34"
+  })
+}
+
+test "a levels file with no plan column has no plan to adopt" {
+  with_tool(() => {
+    expect run_on_log("queue", ["adopted,{each("", "jan", "full")},,,"])
+      == refused("log.csv: line 2: the levels file has no such plan")
+  })
+}
+
 test "a wrong command line or a file that can't be read exits with 2" {
   with_tool(() => {
     expect run_command("queue levels.csv log.csv").exit_code == 2
