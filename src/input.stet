@@ -28,6 +28,11 @@ pub fn read_plans(text: Str, default_seed: Seed) -> List<Plan> {
     result.sum(plan => plan.ladder.levels.size) == sheet.rows_of(text).size - 1
   }
 
+  // A file with no plan column is one plan, with no name and with the seed that was given.
+  claim if succeeds and not sheet.has_heading(sheet.rows_of(text)[0], "plan") {
+    result.size == 1 and result[0].name == "" and result[0].seed == default_seed
+  }
+
   var rows = Sheet(text), drafts = Map<Text, Draft>()
   name_column = rows.column("level")
   percent_column = rows.column("percent")
@@ -35,6 +40,12 @@ pub fn read_plans(text: Str, default_seed: Seed) -> List<Plan> {
   plan_column = rows.optional_column("plan")
   seed_column = if plan_column is none { none } else { rows.optional_column("seed") }
   while rows.next() {
+    invariant drafts.values().sum(draft => draft.levels.size) + rows.rows_left().size
+      == sheet.rows_of(text).size - 1
+    invariant if plan_column is none {
+      drafts.size <= 1 and every name, draft in drafts { name == "" and draft.seed == "" }
+    }
+
     plan = if plan_column is some(column) { rows.cell(column) } else { "" }
     if plan_column is not none and plan.is_blank() { fail rows.mistake("a level needs a plan") }
 
@@ -56,7 +67,19 @@ pub fn read_plans(text: Str, default_seed: Seed) -> List<Plan> {
     fail InvalidLine { line: rows.header_line, reason: "no level follows the header" }
   }
 
-  drafts.map((name, draft) => draft.plan(name, default_seed))
+  var plans = List<Plan>()
+  for index in 0..drafts.size {
+    invariant plans.size == index
+    invariant plans.sum(plan => plan.ladder.levels.size)
+      == drafts.values()[..index].sum(draft => draft.levels.size)
+    invariant if plan_column is none {
+      every plan in plans { plan.name == "" and plan.seed == default_seed }
+    }
+
+    plans.push(drafts.value_at(index).plan(drafts.key_at(index), default_seed))
+  }
+
+  plans
 }
 
 fn Draft.plan(self, name: Str, default_seed: Seed) -> Plan {

@@ -212,10 +212,11 @@ pub fn Office.adopt(edit self, take plan: Plan, task: Str? = none) fails Refusal
     }
   }
 
-  // The past isn't rewritten: no item enters the queue, leaves it or changes its place in it.
+  // The past isn't rewritten: no item enters the queue, leaves it or changes its place in it, since
+  // by `queue`'s own claims these three decide all that it returns.
   claim every item: Text { @status(item) == before.status(item) }
   claim every item: Text { @assignment(item) == before.assignment(item) }
-  claim identical(@places, before.places)
+  claim every item: Text { @work_order(item) == before.work_order(item) }
   claim every assignment: Assignment { @history(assignment) == before.history(assignment) }
 
   adopted = Frozen.of(plan)
@@ -227,8 +228,29 @@ pub fn Office.adopt(edit self, take plan: Plan, task: Str? = none) fails Refusal
     @general_plan = adopted
   }
 
-  for assignment, edit track in @tracks {
-    if task is none or task == assignment.task { track.adopt(adopted) }
+  adopt_in_tracks(edit @tracks, adopted, task)
+}
+
+fn adopt_in_tracks(edit tracks: Map<Assignment, Track>, plan: Frozen<Plan>, task: Str?) {
+  spec before = old tracks
+  claim tracks.size == before.size
+  claim every at in 0..tracks.size {
+    is_covered = task is none or task == before.key_at(at).task
+    tracks.key_at(at) == before.key_at(at)
+      and tracks.value_at(at).statuses == before.value_at(at).statuses
+      and tracks.value_at(at).plan == if is_covered { plan } else { before.value_at(at).plan }
+  }
+
+  for index in 0..tracks.size {
+    invariant tracks.size == before.size
+    invariant every at in 0..tracks.size {
+      is_covered = at < index and (task is none or task == before.key_at(at).task)
+      tracks.key_at(at) == before.key_at(at)
+        and tracks.value_at(at).statuses == before.value_at(at).statuses
+        and tracks.value_at(at).plan == if is_covered { plan } else { before.value_at(at).plan }
+    }
+
+    if task is none or task == tracks.key_at(index).task { tracks.value_at(index).adopt(plan) }
   }
 }
 

@@ -93,6 +93,19 @@ pub proof fn a_run_counts_returned_audits(
   }
 }
 
+// A change of plan neither adds to a clerk's run nor takes from it.
+pub proof fn a_run_is_the_same_under_any_plan(
+  levels: [Level],
+  others: [Level],
+  statuses: [Status],
+) {
+  claim earned(levels, statuses).clean_run == earned(others, statuses).clean_run
+
+  if statuses.size > 0 {
+    a_run_is_the_same_under_any_plan(levels, others, statuses[..statuses.size - 1])
+  }
+}
+
 // A slow audit shields nobody. While the item at `gap` is still out, a minor error in the later one
 // at `faulty` costs a level and the run at once. trust_needs_evidence covers a critical one.
 pub proof fn an_error_never_waits(

@@ -44,6 +44,10 @@ proof fn first_line_is_a_row_or_blank(lines: [Str], first: Int) {
 // A row for each line of a file that has anything in any cell. The first is the header.
 pub spec fn rows_of(file: Str) -> List<Cells> { filled_rows(file.lines()) }
 
+pub spec fn has_heading(header: Cells, heading: Str) -> Bool {
+  any cell in header { cell.trim().lower_ascii() == heading.bytes }
+}
+
 // Whether `row` has this value under this heading.
 pub spec fn has_cell(header: Cells, row: Cells, heading: Str, value: Str) -> Bool {
   any column in 0..min(header.size, row.size) {
