@@ -17,6 +17,11 @@ pub spec fn Spellings.has(self, name: Str) -> Bool {
 // Adds the name, unless it was already spelled with other capitals. Then it returns the line that
 // first had that spelling.
 pub fn Spellings.add(edit self, name: Str, line: Int) -> Int? {
+  claim if result is none { @has(name) }
+  claim every other: Text {
+    if (old self).has(other) { @has(other) }
+  }
+
   first = @first.get_or_insert_by(unicode.fold_simple(name), () => Spelling { name, line })
   if first.name == name { none } else { first.line }
 }
