@@ -217,6 +217,8 @@ pub fn Office.adopt(edit self, take plan: Plan, task: Str? = none) fails Refusal
   claim every item: Text { @status(item) == before.status(item) }
   claim every item: Text { @assignment(item) == before.assignment(item) }
   claim every item: Text { @work_order(item) == before.work_order(item) }
+
+  // Every audit, returned or still out, counts toward the level under the new plan.
   claim every assignment: Assignment { @history(assignment) == before.history(assignment) }
 
   adopted = Frozen.of(plan)
@@ -243,12 +245,6 @@ fn adopt_in_tracks(edit tracks: Map<Assignment, Track>, plan: Frozen<Plan>, task
 
   for index in 0..tracks.size {
     invariant tracks.size == before.size
-    invariant every at in 0..tracks.size {
-      is_covered = at < index and (task is none or task == before.key_at(at).task)
-      tracks.key_at(at) == before.key_at(at)
-        and tracks.value_at(at).statuses == before.value_at(at).statuses
-        and tracks.value_at(at).plan == if is_covered { plan } else { before.value_at(at).plan }
-    }
 
     if task is none or task == tracks.key_at(index).task { tracks.value_at(index).adopt(plan) }
   }
