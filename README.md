@@ -48,6 +48,10 @@ differs only in capitals from the clerk of an earlier one, as `ana` does from `A
 `Anna` or `Nino`, is still a new clerk** or task, and a critical error under that name neither
 demotes the real clerk nor recalls their work. Item ids are compared exactly, so `a1` isn't `A1`.
 
+Capitals are compared letter by letter, so `WEISS` and `Weiß` are two clerks, and so are `İpek` and
+`ipek`. An `ñ` that's saved as two characters, n and a tilde, isn't the usual `ñ` either. So `Niño`
+saved both ways is two clerks who look alike.
+
 | Result | The clean run | The level | Recalls |
 |-|-|-|-|
 | `clean` | grows by one, once no earlier item is in the queue | rises when the run reaches the next level's | nothing |
@@ -66,13 +70,59 @@ is refused, and so is a ditto mark (`"`), which would otherwise swallow the line
 `SEED:ITEM`, as a big-endian number modulo 10,000, are below 100 times its level's percent. Choose a
 seed that the clerks can't guess.
 
-Each run replays the whole log, so keep the same seed and levels for as long as you keep the log.
-Changing either decides afresh which past items were sampled. A million items take a few seconds,
-however late their audits come.
+Each run replays the whole log, so to change the levels or the seed, adopt a new plan, as below. A
+million items take a few seconds, however late their audits come, and with fifty adoptions too.
 
 It exits with 1 for a mistake in a file, and names the line; with 2 for a wrong command line or a
 file that it can't read as UTF-8; and with 3 if a report couldn't be written in full. If the reader
 of a pipe goes away, as `| head` does, it exits quietly with 141.
+
+## Changing the plan
+
+Give the levels file a `plan` column, and if you like a `seed` column. The rows with the same plan
+name, spelled exactly, are that plan's levels in order, and needn't be adjacent. Every plan has to
+follow the rules above. The first row's plan is in force for every task at the start.
+
+    plan,level,percent,clean_run,seed
+    jan,full,100,0,
+    jan,light,10,2,
+    feb,full,100,0,mactan
+    feb,light,20,4,
+
+A plan's seed is on its first row, and its other rows leave it blank or repeat it. A plan with none
+uses `--seed`, and not the seed of the plan before it. So if `--seed` has leaked, give every later
+plan a seed. No report or message shows one.
+
+To change plans, add an `adopted` line to the end of the log, with the plan in the `item` column:
+
+    finished,INV-103,Ana,totals,
+    adopted,feb,,totals,
+    finished,INV-104,Ana,totals,
+
+That puts `feb` in force for every clerk on totals. The task has to be spelled exactly as on an
+earlier finished line. With no task, as in `adopted,feb,,,`, it's for every task, including those
+that had their own plan and those not yet seen. You may return to an earlier plan.
+
+    $ tmp/sampling levels example/plans.csv example/change.csv --seed cebu
+    clerk,task,level,percent,clean_run,plan
+    Ana,totals,full,100,2,feb
+    Ana,vendors,full,100,0,jan
+
+    $ tmp/sampling queue example/plans.csv example/change.csv --seed cebu
+    item,clerk,task,action
+    INV-104,Ana,totals,check
+    INV-105,Ana,vendors,check
+
+Ana's two clean audits had earned light sampling under `jan`, which passed over INV-103, and that
+stands. But a clerk's level is what all their audits earn under the plan now in force. `feb` needs
+four, so she's back at full checking with the same run, and INV-104 is checked. An audit that was
+out still holds back a run, and a recall reaches across adoptions.
+
+**Editing a plan that's been used, or changing `--seed`, still rewrites the past.** So does putting
+another plan on the first row. Past items are then sampled afresh, and queued ones can drop out
+unaudited, with no warning. Add a new plan below the old ones instead. If your file has no `plan`
+column yet, add one and give all the present rows the same name. Clear any `seed` column that it
+has, since that's ignored only while there's no `plan` column.
 
 ## The library
 
@@ -96,6 +146,17 @@ test "a clean audit earns lighter checking" {
 }
 ```
 
+To change the levels or the seed from then on, adopt a `Plan` for one task, or leave out the task to
+adopt it for all. `Office.starting_with(plan)` makes an office whose first plan has a name too.
+
+```stet
+full = Level { name: "full", percent: 100, clean_run: 0 }
+strict = Plan { name: "strict", ladder: Ladder([full]), seed: "mactan" }
+office.adopt(strict, "totals")
+expect office.levels()[0].level.name == "full"
+expect office.plan_for("totals").name == "strict"
+```
+
 The CSV files belong to the command: src/input.stet reads them, with src/sheet.stet and
 src/spellings.stet, and src/report.stet writes the two reports. The rule on capitals is the log's
 alone. An `Office` compares names exactly, so to it "Ana" and "ana" are two clerks.
@@ -109,11 +170,14 @@ They cover the calls that return, and say nothing of memory.
 states the rules.
 
 - A clerk's level and run are those that the table above gives for their items, taken in the order
-  the work was done. The run is exactly the clean audits after their last error and before their
-  oldest item in the queue.
+  the work was done, under the plan now in force for the task. The run is exactly the clean audits
+  after their last error and before their oldest item in the queue, whatever the plan.
+- Adopting a plan changes neither the queue nor whether any finished item was selected. It puts the
+  plan in force for just the task that it names, or else for every task. No other event changes a
+  task's plan.
 - An audit that's still out holds back the clean ones after it, but not an error.
-- A clerk on a lighter level has at least as many clean audits as it needs, all after their last
-  critical error and before their oldest item in the queue.
+- A clerk on a lighter level has at least as many clean audits as the plan in force needs for it,
+  all after their last critical error and before their oldest item in the queue.
 - With the same work behind them, a clerk is never on a lighter level for an error than for a clean
   audit. An error can still end a wait, and so release a promotion.
 - A critical error recalls every unchecked item since that clerk's previous clean audit on the task.
@@ -121,43 +185,51 @@ states the rules.
 - No item is in the queue twice. The queue has exactly the items that were sampled or recalled and
   haven't been audited, oldest first.
 - The levels have one row for each clerk on each of their tasks, sorted by clerk and then by task.
-- Only the seed, the item's id and the clerk's level decide whether it's sampled. At full checking,
-  every item is. The formula itself is only tested.
-- An event changes nothing for another clerk or another task, and a refused one changes nothing.
-- An event is refused only for a blank name, an item that's finished or audited twice, or an audit
-  of an item that isn't finished. A list of levels is accepted exactly when it follows the rules
-  above and each level has a name of its own. Which message a refusal gets is only tested.
+- Only the item's id, and the plan's seed and the clerk's level when it's finished, decide whether
+  it's sampled. At full checking, every item is. The formula itself is only tested.
+- A finished item or an audit changes nothing for another clerk or another task. A refused event
+  changes nothing.
+- An event is refused only for a blank name, an item that's finished or audited twice, an audit of
+  an item that isn't finished, or an adoption for a task that has no finished item. A list of levels
+  is accepted exactly when it follows the rules above and each level has a name of its own. Which
+  message a refusal gets is only tested.
 - A long log doesn't slow an audit. Its steps have a fixed limit, plus a fixed amount for each item
   that it recalls. The speed of everything else is only tested.
 
 **The log.** If a log is accepted, each line after the header that isn't a blank row became one call
-of `finish` or `audit`, in order, with the cells under the right headings, and none of those calls
-was refused. No two of its clerks, and no two of its tasks, differ only in capitals, as Unicode's
-simple case folding defines them. That a good log is accepted is only tested.
+of `finish`, `audit` or `adopt`, in order, with the cells under the right headings, and none of
+those calls was refused. Each adoption is of a plan that was read, with exactly the name on its
+line. No two of its clerks, and no two of its tasks, differ only in capitals, as Unicode's simple
+case folding defines them. That a good log is accepted is only tested.
 
-**The levels file.** If it's accepted, there are exactly as many levels as it has lines after the
-header that aren't blank rows. That each level has its line's values is only tested.
+**The levels file.** If it's accepted, its plans have exactly as many levels in all as it has lines
+after the header that aren't blank rows. With no `plan` column it's one plan, which uses `--seed`.
+That each level has its line's values and is in the right plan, and a named plan's seed, are only
+tested.
 
 **The reports.** No cell would run as a formula, since a `'` is added where one could. Without those
 marks, each report reads back as its header and exactly the office's rows, in order. How a percent
-is spelled is only tested.
+is spelled, and that the `plan` column is there just when the levels file has one, are only tested.
 
-**The command.** The office is made with the seed that was given and the levels that were read from
-LEVELS, and the text of LOG is replayed once. A report run exits with 0 only after the whole report
-was written and flushed, and with 3 exactly when writing it failed. That a good run succeeds, how
-the command line is parsed and that the right report is made from that office are only tested.
+**The command.** The plans are read from LEVELS with the seed that was given, the office starts with
+the first, and the text of LOG is replayed once with those plans. A report run exits with 0 only
+after the whole report was written and flushed, and with 3 exactly when writing it failed. That a
+good run succeeds, how the command line is parsed and that the right report is made from that office
+are only tested.
 
 ## What's only tested
 
 - The sampling formula, against known answers and on drawn seeds and ids, and how evenly it selects.
-- The values that are read from the levels file.
+- The values that are read from the levels file, the order of its plans, and the refusal of a blank
+  plan or of another seed on a later row.
+- That no report or message shows a seed, and that files with no plans get the reports they used to.
 - The refusal of a carriage return in a cell, and of an audit that names the wrong clerk or task.
 - That good files are accepted, on drawn logs and levels with their columns in any order.
 - The messages and their line numbers, and the exit codes 1, 2 and 141.
 
 Besides the proofs, the library is compared with a slow, separate model on drawn events. Scripts run
-the built program on a million items, on one clerk's long history, and with output that can't be
-written or is cut short.
+the built program on a million items, with and without fifty adoptions, on one clerk's long history,
+and with output that can't be written or is cut short.
 
 ## What's checked at run time
 

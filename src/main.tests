@@ -51,6 +51,26 @@ test "the README's example prints what the README shows" {
   })
 }
 
+const example_plans: [u8] = embed "../example/plans.csv"
+const example_change: [u8] = embed "../example/change.csv"
+
+test "the README's change of plan prints what the README shows" {
+  with_tool(() => {
+    write_file("levels.csv", example_plans)
+    write_file("log.csv", example_change)
+    expect run_report("levels") == printed([
+      "clerk,task,level,percent,clean_run,plan",
+      "Ana,totals,full,100,2,feb",
+      "Ana,vendors,full,100,0,jan",
+    ])
+    expect run_report("queue") == printed([
+      "item,clerk,task,action",
+      "INV-104,Ana,totals,check",
+      "INV-105,Ana,vendors,check",
+    ])
+  })
+}
+
 test "the levels and the queue, before and after a late critical error" {
   with_tool(() => {
     expect run_report("levels") == printed([
