@@ -1,18 +1,25 @@
 # Notes
 
 ## Open questions about the spec
-1. **If a plan's first row has no seed, may a later row spell out the one that `--seed` gives?**
-   Here it may not. The first row has nothing to repeat, so any seed on a later row is refused, and
-   whether a file is accepted never depends on `--seed`. The alternative is to accept that one.
+1. **Does an error in a withdrawn item still count?** Here it does, whether it's reported before the
+   withdrawal or after, and a critical one recalls the clerk's other work. The ticket says that a
+   withdrawn item "doesn't count against its clerk", and speaks only of a clean result. But it
+   doesn't lift rules 2 and 3 below, and if the error were dropped, cancelling an invoice would
+   wipe out a mistake. The alternative is to drop it, which means changing those two rules.
+2. **Does a withdrawn item's clean audit still stop a recall?** Here it does, since a clean result
+   "counts as usual", and by rule 3 a recall goes back no further than the previous clean audit. So
+   a recall "carries on beyond" a withdrawn item only if that has no clean audit.
 
 ## Rules that must always hold
 1. A clerk earns lighter checking only through clean audits that have returned, counted in the
-   order the work was done. An audit that's still out holds back every clean one after it.
+   order the work was done. An audit that's still out holds back every clean one after it, unless
+   its item is withdrawn.
 2. An error counts as soon as it's reported, even while earlier audits are still out.
 3. A critical error recalls every unchecked item since that clerk's previous clean audit on the
-   task, and nothing else.
-4. No item is in the queue twice, and as the log grows, none leaves it without an audit.
-5. At full checking, no item goes unchecked.
+   task, except those that are withdrawn, and nothing else.
+4. No item is in the queue twice, and as the log grows, none leaves it without an audit or its own
+   withdrawal.
+5. At full checking, no item goes unchecked unless it's withdrawn.
 6. What a clerk does on one task changes nothing for another task or another clerk.
 7. The same levels, seed and log always select the same items.
 8. If a file is accepted, each line after its header that isn't a blank row counted as exactly one
@@ -22,6 +29,9 @@
 11. No clerk is on a level without the returned clean audits that the plan in force requires for it.
 12. Files with no `plan` column and no `adopted` line get the same reports as they did before there
     were plans.
+13. A withdrawn item is never in the queue again.
+14. Withdrawing an item puts no other item into the queue, and takes no other out.
+15. Logs with no `withdrawn` line get the same reports as they did before there were withdrawals.
 
 ## Other rules
 - A recall starts after the nearest earlier item, in work order, whose clean audit has already
@@ -32,11 +42,13 @@
 - The one error short of critical is `minor`. It ends the run, costs one level and recalls nothing.
 - The order of the log's lines is the order of the events, and the order of its finished items is
   the order in which the work was done.
-- Nothing is kept between runs. So another `--seed`, an edit to a plan that's been used, or a result
-  or an adoption that's corrected in the log decides afresh which past items were sampled, and
-  queued items can drop out with no warning.
-- An item can't be withdrawn. A queued invoice that's lost or voided holds back its clerk's run
-  until someone logs a result for it.
+- Nothing is kept between runs. So another `--seed`, an edit to a plan that's been used, or a
+  result, an adoption or a withdrawal that's corrected in the log decides afresh which past items
+  were sampled, and queued items can drop out with no warning.
+- Withdrawing an item that's already audited is accepted and changes nothing, so its result and any
+  recall that it caused stand. In the library, an item's status is `withdrawn` only while it has no
+  audit.
+- A withdrawal can't be undone by a later line, so a wrong one is corrected in the log itself.
 - An item is selected or passed over once, when it's finished, by the plan and the level that its
   clerk has then. A later change of either doesn't revisit it, and only a recall does.
 - An adoption counts a clerk's past errors again too, so each minor one costs a level of the plan
@@ -44,20 +56,23 @@
 - Adopting a plan for every task ends each task's own plan, even if the other tasks already had it.
 - Plan names that differ only in capitals are two plans. A levels file with no `plan` column has no
   plan to adopt, so every `adopted` line is refused.
+- If a plan's first row has no seed, any seed on its later rows is refused, even `--seed`'s own.
 - If several plans break the rules for levels, the refusal is for the one that starts first.
 - A recalled item holds back a run just as a sampled one does, and its audit counts like any other.
 - An item that's already in the queue when a recall covers it keeps its place and its action.
 - A recall stands even if a clean audit that would have shortened it returns afterward.
 - An audit of an item that wasn't in the queue, such as a spot check or a customer's complaint, is
   accepted and counts like any other.
-- An item has one audit. A second is refused, so a wrong result is corrected in the log itself.
+- An item has one audit, withdrawn or not. A second is refused, so a wrong result is corrected in
+  the log itself.
 - An item's id is unique across all clerks and tasks, and finishing it again is refused.
 - In a file, the spaces and tabs around a cell are dropped before it's compared with anything. That
   goes for a plan's seed too, though `--seed` keeps its spaces.
 - Capitals are compared letter by letter, by Unicode's simple case folding. So "WEISS" doesn't clash
   with "Weiß", nor "İpek" with "ipek", and an "ñ" that's saved as two characters isn't the usual
   one. If a line's clerk and task both clash, the refusal names the clerk.
-- An audit that names a clerk or a task has to spell it exactly as its item's finished line does.
+- An audit or a withdrawal that names a clerk or a task has to spell it exactly as its item's
+  finished line does.
 - A file's columns may come in any order, and their headings in any case. Other columns and blank
   rows are ignored. A row is blank only if all its cells are, so one with just a note is refused.
 - A cell that holds a line feed or a carriage return is refused at the line where it starts, even in
