@@ -25,7 +25,7 @@ pub spec fn earned(levels: [Level], statuses: [Status]) -> Earned {
       reaches_next = next < levels.size and clean_run >= levels[next].clean_run
       Earned { rung: if reaches_next { next } else { before.rung }, clean_run }
     }
-    :audited(:clean) | :queued(_) | :unchecked => before
+    :audited(:clean) | :queued(_) | :unchecked | :withdrawn => before
   }
 }
 

@@ -5,4 +5,5 @@ pub type Verdict = clean | minor | critical
 // Why an item is in the queue: it was sampled, or it was recalled.
 pub type Action = check | recheck
 
-pub type Status = unchecked | queued(Action) | audited(Verdict)
+// An item is `withdrawn` only while it has no audit, since a result counts whenever it comes.
+pub type Status = unchecked | queued(Action) | audited(Verdict) | withdrawn

@@ -73,7 +73,7 @@ fn Summary.of_item(ladder: Ladder, status: Status) -> Summary {
   match status {
     :unchecked => Summary { ..item, last_unchecked: 0 }
     :queued(_) => Summary { ..item, has_queued: true }
-    :audited(:minor) | :audited(:critical) => item
+    :audited(:minor) | :audited(:critical) | :withdrawn => item
     :audited(:clean) => Summary {
       ..item,
       standing: Standing { rung: rung_for(ladder, 1), clean_run: 1 },
@@ -134,7 +134,7 @@ fn rungs_lost(ladder: Ladder, status: Status) -> Size {
   match status {
     :audited(:critical) => ladder.levels.size
     :audited(:minor) => 1
-    :audited(:clean) | :queued(_) | :unchecked => 0
+    :audited(:clean) | :queued(_) | :unchecked | :withdrawn => 0
   }
 }
 

@@ -58,6 +58,16 @@ pub fn Track.adopt(edit self, take plan: Frozen<Plan>) {
   @plan = plan
 }
 
+// Takes the item at this position out of the queue, and out of any later recall. If it's already
+// audited, its result stands.
+pub fn Track.withdraw(edit self, position: Size) {
+  require position < @statuses.size
+
+  if @statuses[position] is :audited(_) { return }
+
+  @tally.set(@plan.ladder, edit @statuses, position, :withdrawn)
+}
+
 pub spec fn unchecked_count(statuses: [Status]) -> Int { statuses.count_of(:unchecked) }
 
 // Records the result for the item at this position, whether or not it was queued.

@@ -13,7 +13,8 @@ fn new_track() -> Track {
 }
 
 // Finishes an item for each letter. Every level selects an `s`, and only full checking selects a
-// `-`. A `c`, `m` or `x` is selected, and at once audited as clean, minor or critical.
+// `-`. A `c`, `m` or `x` is selected, and at once audited as clean, minor or critical. A `w` is
+// selected, and at once withdrawn.
 fn Track.work(edit self, letters: Str) {
   for letter in letters.chars {
     @finish(if letter == '-' { 99.99 } else { 0 })
@@ -21,6 +22,7 @@ fn Track.work(edit self, letters: Str) {
     if letter == 'c' { @audit(position, :clean) }
     if letter == 'm' { @audit(position, :minor) }
     if letter == 'x' { @audit(position, :critical) }
+    if letter == 'w' { @withdraw(position) }
   }
 }
 
@@ -113,6 +115,7 @@ table letter_of(status: Status) -> Str {
   :audited(:clean)    => "c"
   :audited(:minor)    => "m"
   :audited(:critical) => "x"
+  :withdrawn          => "w"
 }
 
 test "a critical error recalls the unchecked items since the previous clean audit" {
@@ -206,4 +209,58 @@ test "a recall reaches across adoptions" {
   track.adopt_runs([])
   track.work("-x")
   expect track.letters() == "ccrrsx"
+}
+
+test "a withdrawal releases the clean audits that its item held back, up to the next that's out" {
+  var track = track_after("csccsc")
+  track.withdraw(1)
+  expect track.letters() == "cwccsc" and track.summary() == "half 3"
+  track.withdraw(4)
+  expect track.summary() == "light 4"
+}
+
+test "a withdrawn item neither adds to a run nor ends it" {
+  expect track_after("www").summary() == "full 0"
+  expect track_after("cwcwwc").summary() == "half 3"
+}
+
+test "an unchecked or a recalled item can be withdrawn too, and twice is the same as once" {
+  var track = track_after("cc--xcc")
+  track.withdraw(2)
+  track.withdraw(2)
+  expect track.letters() == "ccwrxcc" and track.summary() == "full 0"
+  track.withdraw(3)
+  track.work("--")
+  track.withdraw(7)
+  expect track.letters() == "ccwwxccw-" and track.summary() == "half 2"
+}
+
+test "a recall passes over a withdrawn item, and carries on beyond it" {
+  var track = track_after("cc-w-s-w-")
+  track.audit(5, :critical)
+  expect track.letters() == "ccrwrxrwr"
+}
+
+test "a result counts as usual, whether it comes before its item's withdrawal or after" {
+  (verdict, letters, summary) = each(
+    (Verdict.clean, "cccc-c-", "light 5"),
+    (Verdict.minor, "cccc-m-", "half 0"),
+    (Verdict.critical, "ccccrxr", "full 0"),
+  )
+  var track = track_after("cccc-s-")
+  if each(false, true) { track.withdraw(5) }
+  track.audit(5, verdict)
+  if each(false, true) { track.withdraw(5) }
+  expect track.letters() == letters and track.summary() == summary
+}
+
+test "a withdrawn item's clean audit stops a recall, as any other does" {
+  var track = track_after("cc-w-")
+  track.audit(3, :clean)
+  track.work("x")
+  expect track.letters() == "cc-crx"
+}
+
+test "a withdrawn item holds nothing back under another plan either" {
+  expect summary_under([1, 2, 3], "cwcwc") == "third 3"
 }
