@@ -1,6 +1,6 @@
 // Moves data entry clerks between full checking and lighter sampling, and recalls unchecked work
 // after a critical error. Make a Ladder of the levels and an Office from it, and tell the office of
-// each finished item, each audit and each Plan that's adopted. It uses no files and no clock.
+// each finished item, audit, withdrawal and Plan that's adopted. It uses no files and no clock.
 pub module
 
 import ./src/draw

@@ -26,6 +26,13 @@ test "a caller can adopt other levels and another seed, as the README shows" {
   expect office.plan_for("totals").name == "strict"
 }
 
+test "a caller can withdraw an item, as the README shows" {
+  var office = Office(Ladder([Level { name: "full", percent: 100, clean_run: 0 }]), "cebu")
+  office.finish("INV-102", Assignment { clerk: "Ana", task: "totals" })
+  office.withdraw("INV-102")
+  expect office.queue().is_empty() and office.status("INV-102") == :withdrawn
+}
+
 test "a caller's names are compared exactly, even if they differ only in capitals" {
   var office = Office(Ladder([Level { name: "full", percent: 100, clean_run: 0 }]), "cebu")
   office.finish("a", Assignment { clerk: "Ana", task: "totals" })

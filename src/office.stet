@@ -1,4 +1,4 @@
-// The library's front door. Tell an Office of each finished item, each audit and each change of
+// The library's front door. Tell an Office of each finished item, audit, withdrawal and change of
 // plan as it happens, and ask it at any time for the clerks' levels and the queue.
 import cost
 import ./draw { Seed, draw }
@@ -197,6 +197,13 @@ pub fn Office.audit(edit self, item: Str, verdict: Verdict) fails Refusal {
   if @status_at(place) is :audited(_) { fail Refusal.already_audited }
 
   @tracks.value_at(place.track).audit(place.position, verdict)
+}
+
+// Records that a finished item was lost or cancelled. It leaves the queue for good, and holds back
+// its clerk's run no longer. Its audit counts as usual, whether that comes before this or after.
+pub fn Office.withdraw(edit self, item: Str) fails Refusal {
+  place = @places.get(item) else fail Refusal.not_finished
+  @tracks.value_at(place.track).withdraw(place.position)
 }
 
 // Puts a plan in force from now on, for one task that has a finished item, or else for every task.

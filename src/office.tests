@@ -79,9 +79,43 @@ test "a refused event changes nothing" {
   expect office.finish("c", Assignment { clerk: "Ben", task: "" }) fails :blank_name
   expect office.audit("c", :critical) fails :not_finished
   expect office.audit("a", :critical) fails :already_audited
+  expect office.withdraw(each("c", "B", "")) fails :not_finished
   expect (office.levels(), office.queue()) == before
   expect office.status("a") == :audited(:clean)
   expect office.status("c") is none
+}
+
+test "a withdrawal takes only its own item out of the queue, even at full checking" {
+  var office = new_office()
+  for item in ["a", "b", "c"] { office.finish(item, ana_totals) }
+  office.finish("d", ben_totals)
+  office.withdraw("b")
+  office.withdraw("d")
+  expect office.queue_summary() == "check a, check c"
+  expect office.levels_summary() == "Ana totals full, Ben totals full"
+}
+
+test "a withdrawn item keeps its id, and may still have one audit" {
+  var office = new_office()
+  office.finish("a", ana_totals)
+  office.withdraw("a")
+  expect office.finish("a", each(ana_totals, ben_totals)) fails :already_finished
+  expect office.status("a") == :withdrawn
+
+  verdict = each(Verdict.all)
+  office.audit("a", verdict)
+  office.withdraw("a")
+  expect office.audit("a", :clean) fails :already_audited
+  expect office.status("a") == :audited(verdict) and office.queue() == []
+}
+
+test "withdrawing an item with a critical error undoes neither the demotion nor the recall" {
+  var office = new_office()
+  office.promote(ana_totals)
+  for item in ["a", "d"] { office.finish(item, ana_totals) }
+  office.audit("d", :critical)
+  office.withdraw("d")
+  expect office.levels_summary() == "Ana totals full" and office.queue_summary() == "recheck a"
 }
 
 // Its lighter level selects every item that these tests finish.
