@@ -48,9 +48,17 @@ const assignments: List<Assignment> = [
   Assignment { clerk: "Ben", task: "totals" },
 ]
 
-data Item { id: Text, assignment: Assignment, asked: Action?, verdict: Verdict? = none }
+data Item {
+  id: Text,
+  assignment: Assignment,
+  asked: Action?,
+  verdict: Verdict? = none,
+  is_withdrawn: Bool = false,
+}
 
-fn Item.is_waiting(self) -> Bool { @asked is not none and @verdict is none }
+fn Item.is_waiting(self) -> Bool {
+  @asked is not none and @verdict is none and not @is_withdrawn
+}
 
 type Model { items: List<Item> = [], adoptions: List<Adoption> = [] }
 
@@ -112,17 +120,20 @@ fn Model.audit(edit self, audited: Int, verdict: Verdict) {
     edit item = @items[index]
     if item.assignment != assignment { continue }
     if index < audited and item.verdict == :clean { break }
+    if item.is_withdrawn { continue }
     if item.asked is none and item.verdict is none { item.asked = :recheck }
   }
 }
 
 type AssignmentIndex = Int where 0 <= it < 3
 
-// An audit's number picks one of the items that it could apply to.
+// An audit's or a withdrawal's number picks one of the items that it could apply to.
 type Step =
   | finish(AssignmentIndex)
   | audit_queued(u16, Verdict)
   | audit_any(u16, Verdict)
+  | withdraw_queued(u16)
+  | withdraw_any(u16)
   | adopt(Adoption)
 
 fn Model.pick(self, number: u16, is_candidate: fn(Item) -> Bool) -> Int? {
@@ -153,6 +164,12 @@ fn compare(steps: [Step]) -> Model {
         office.audit(model.items[index].id, verdict)
         model.audit(index, verdict)
       }
+      :withdraw_queued(number) | :withdraw_any(number) => {
+        index =
+          model.pick(number, item => step is :withdraw_any(_) or item.is_waiting()) else continue
+        office.withdraw(model.items[index].id)
+        model.items[index].is_withdrawn = true
+      }
       :adopt(adoption) => {
         task = adoption.task?.name
         if task is none or model.items.any(item => item.assignment.task == task) {
@@ -181,10 +198,16 @@ fn draw_adoption(edit rng: random.Rng) -> Step {
   :adopt(Adoption { plan, task: Task.all.get(rng.below(Task.all.size + 1)) })
 }
 
+fn draw_withdrawal(edit rng: random.Rng) -> Step {
+  number = u16(rng.below(1000))
+  if rng.below(2) == 0 { :withdraw_queued(number) } else { :withdraw_any(number) }
+}
+
 // Generated steps are mostly errors, so they seldom reach the light levels or a recall.
 test "an office agrees with the model over long shifts of mostly clean work" {
   var rng = random.new(2027), recalled = 0, at_lightest = 0
   has_adoptions = each(false, true)
+  has_withdrawals = each(false, true)
   for _ in 0..40 {
     var steps = List<Step>()
     for _ in 0..250 {
@@ -202,6 +225,7 @@ test "an office agrees with the model over long shifts of mostly clean work" {
       })
 
       if has_adoptions and rng.below(20) == 0 { steps.push(draw_adoption(edit rng)) }
+      if has_withdrawals and rng.below(10) == 0 { steps.push(draw_withdrawal(edit rng)) }
     }
 
     model = compare(steps)
@@ -216,6 +240,7 @@ test "an office agrees with the model over long shifts of mostly clean work" {
 test "an office agrees with the model when audits reach far back in one clerk's history" {
   var rng = random.new(each(0..4)), steps = List<Step>()
   has_adoptions = each(false, true)
+  has_withdrawals = each(false, true)
   for _ in 0..300 { steps.append([:finish(0), :audit_queued(0, :clean)]) }
   for _ in 0..200 {
     verdict: Verdict = match rng.below(40) {
@@ -227,6 +252,7 @@ test "an office agrees with the model when audits reach far back in one clerk's 
     steps.append([:audit_any(u16(rng.below(1000)), verdict), :finish(0)])
     for _ in 0..rng.below(4) { steps.push(:audit_queued(u16(rng.below(1000)), :clean)) }
     if has_adoptions and rng.below(10) == 0 { steps.push(draw_adoption(edit rng)) }
+    if has_withdrawals and rng.below(4) == 0 { steps.push(draw_withdrawal(edit rng)) }
   }
 
   expect compare(steps).items.count(item => item.asked == :recheck) > 16
