@@ -60,9 +60,13 @@ table Name  | value: Str {
 // An audit's number picks one of the items that haven't been audited.
 data Audit { number: u8, verdict: Verdict, names_clerk: Bool, names_task: Bool }
 
+// A withdrawal's number picks any of the items.
+data Withdrawal { number: u8, names_clerk: Bool, names_task: Bool }
+
 type Line =
   | finished(clerk: Name, task: Name, note: Name?)
   | audited(Audit)
+  | withdrawn(Withdrawal)
   | adopted(plan: Name, task: Name?)
   | cleared
   | empty
@@ -122,6 +126,21 @@ fn Log.add_audited(edit self, audit: Audit) {
   }))
 }
 
+fn Log.add_withdrawn(edit self, withdrawal: Withdrawal) {
+  if @items.is_empty() { return }
+
+  item = @items[Int(withdrawal.number) % @items.size]
+  assignment = copy @office.assignment(item) else panic("it was finished")
+  @office.withdraw(item)
+  @rows.push(@layout.row(column => match column {
+    :event => "withdrawn"
+    :item => item
+    :clerk => if withdrawal.names_clerk { assignment.clerk } else { "" }
+    :task => if withdrawal.names_task { assignment.task } else { "" }
+    :result | :note => ""
+  }))
+}
+
 // Leaves out a line for a task that nobody has worked on, which a good log doesn't have.
 fn Log.add_adopted(edit self, plan: Name, task: Str?) {
   if task is not none and not @office.levels().any(row => row.assignment.task == task) { return }
@@ -142,6 +161,7 @@ fn write_log(layout: Layout, lines: [Line]) -> Log {
       :finished(clerk, task, note) =>
         log.add_finished(Assignment { clerk: clerk.value, task: task.value }, note?.value else "")
       :audited(audit) => log.add_audited(audit)
+      :withdrawn(withdrawal) => log.add_withdrawn(withdrawal)
       :adopted(plan, task) => log.add_adopted(plan, task?.value)
       :cleared => log.rows.push(layout.row(_ => ""))
       :empty => log.rows.push("")

@@ -9,7 +9,7 @@ import ./spellings { Spellings }
 import ./status { Verdict }
 
 type Whole = Decimal(0)  // A spreadsheet may save 2 as 2.0, which isn't an Int's text.
-type Event = finished | audited | adopted
+type Event = finished | audited | adopted | withdrawn
 
 data LogColumns { event: Size, item: Size, clerk: Size, task: Size, result: Size }
 data LogRow { event: Event, item: Str, clerk: Str, task: Str, result: Verdict? }
@@ -96,7 +96,10 @@ fn read_number<D: Decimal>(cell: Str) -> D? {
 }
 
 spec fn events_told() -> Int {
-  Office.finish.calls.size + Office.audit.calls.size + Office.adopt.calls.size
+  Office.finish.calls.size
+    + Office.audit.calls.size
+    + Office.adopt.calls.size
+    + Office.withdraw.calls.size
 }
 
 // Whether the log's event with this index, counting from 0, has this value under this heading.
@@ -114,7 +117,10 @@ pub fn replay(edit office: Office, plans: [Plan], log: Str) {
   // No line is lost: the office accepts an event for each one after the header that isn't blank.
   claim if succeeds { events_told() == sheet.rows_of(log).size - 1 }
   claim if succeeds {
-    Office.finish never failed and Office.audit never failed and Office.adopt never failed
+    Office.finish never failed
+      and Office.audit never failed
+      and Office.adopt never failed
+      and Office.withdraw never failed
   }
 
   // The events come in the order of the rows, and each says what its row does.
@@ -141,6 +147,12 @@ pub fn replay(edit office: Office, plans: [Plan], log: Str) {
       and plans.has(plan)
       and plan.name != ""
       and task != ""
+  }
+
+  claim before Office.withdraw(_, item) {
+    event_has(log, events_told(), "event", "withdrawn")
+      and event_has(log, events_told(), "item", item)
+      and event_has(log, events_told(), "result", "")
   }
 
   // No slip of capitals splits one clerk's work, or one task's, in two.
@@ -184,8 +196,11 @@ pub fn replay(edit office: Office, plans: [Plan], log: Str) {
 }
 
 fn read_log_row(rows: Sheet, columns: LogColumns) -> LogRow {
-  event = Event.from_name(rows.cell(columns.event))
-    else fail bad_cell(rows, "event", "one of the allowed values (finished, audited, adopted)")
+  event = Event.from_name(rows.cell(columns.event)) else fail bad_cell(
+    rows,
+    "event",
+    "one of the allowed values (finished, audited, adopted, withdrawn)",
+  )
   result = Verdict.from_name(rows.cell(columns.result))
   if result is none and rows.cell(columns.result) != "" {
     fail bad_cell(rows, "result", "one of the allowed values (clean, minor, critical)")
@@ -205,8 +220,10 @@ fn find_mistake(office: Office, row: LogRow) -> Str? {
     (:finished, none) => none
     (:finished, some(_)) => "a result goes on an audited line of its own"
     (:audited, none) => "an audit needs a result"
-    (:audited, some(_)) => {
-      // A mismatch suggests a mistyped id, which would charge the error to the wrong clerk.
+    (:withdrawn, some(_)) => "a withdrawal can't have a result"
+    (:audited, some(_)) | (:withdrawn, none) => {
+      // A mismatch suggests a mistyped id, which would charge an error to the wrong clerk, or take
+      // the wrong item out of the queue.
       keyed = try office.assignment(row.item)
       agrees =
         (row.clerk == "" or row.clerk == keyed.clerk) and (row.task == "" or row.task == keyed.task)
@@ -223,6 +240,8 @@ fn apply(edit office: Office, plans: [Plan], row: LogRow) {
     plan = plans.first_where(plan => plan.name == row.item and plan.name != "")
       else fail UnknownPlan {}
     office.adopt(plan, if row.task == "" { none } else { row.task })
+  } else if row.event is :withdrawn {
+    office.withdraw(row.item)
   } else if row.result is some(verdict) {
     office.audit(row.item, verdict)
   } else {

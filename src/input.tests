@@ -165,9 +165,9 @@ test "a mistake in the log is reported with its line" {
   expect third_line_problem("audited,a,,,bad")
     == "line 3: result: must be one of the allowed values (clean, minor, critical)"
   expect third_line_problem("Finished,b,Ana,totals,")
-    == "line 3: event: must be one of the allowed values (finished, audited, adopted)"
+    == "line 3: event: must be one of the allowed values (finished, audited, adopted, withdrawn)"
   expect third_line_problem(",b,Ana,totals,")
-    == "line 3: event: is empty, but must be one of the allowed values (finished, audited, adopted)"
+    == "line 3: event: is empty, but must be one of the allowed values (finished, audited, adopted, withdrawn)"
   expect third_line_problem(each("audited,a", "audited,a,,,clean,", "finished,b,Uy, Ben,totals,"))
     == "line 3: a row has a different number of cells than the header"
   expect third_line_problem(`finished,5" disk,Ana,totals,`)
@@ -183,6 +183,29 @@ test "a mistake in an adoption is reported with its line" {
     == "line 3: the levels file has no such plan"
   expect third_line_problem("adopted,feb,,{each("Totals", "dates")},\nfinished,b,Ana,dates,")
     == "line 3: no item has been finished on this task"
+}
+
+test "a withdrawal may name the clerk and the task, if they're the item's own" {
+  line = "withdrawn, a ,{each("", "Ana")},{each("", "totals")},"
+  expect office_after("{log_header}finished,a,Ana,totals,\n{line}\n").status("a") == :withdrawn
+  expect third_line_problem("withdrawn,a,{each("Ben,", "ana,totals", ",Totals", "Ana,vendors")},")
+    == "line 3: this item was finished by another clerk or on another task"
+}
+
+test "a mistake in a withdrawal is reported with its line" {
+  expect third_line_problem("withdrawn,a,,,{each(Verdict.all).name}")
+    == "line 3: a withdrawal can't have a result"
+  expect third_line_problem("withdrawn,a,,,lost")
+    == "line 3: result: must be one of the allowed values (clean, minor, critical)"
+  expect third_line_problem("withdrawn,{each("b", "A", "")},{each(",", "Ana,totals")},")
+    == "line 3: this item hasn't been finished"
+}
+
+test "a withdrawal that would change nothing is still refused for a mistake" {
+  earlier = each("withdrawn,a,,,", "audited,a,,,clean")
+  expect third_line_problem("{earlier}\nwithdrawn,a,,,") == "none"
+  expect third_line_problem("{earlier}\nwithdrawn,a,Ben,,")
+    == "line 4: this item was finished by another clerk or on another task"
 }
 
 test "a plan's name isn't an item's id" {
@@ -201,7 +224,7 @@ test "a CR is refused unless it's part of a line ending" {
 
 test "a byte-order mark is dropped only at the start of the file" {
   expect third_line_problem("\u{feff}finished,b,Ana,totals,")
-    == "line 3: event: must be one of the allowed values (finished, audited, adopted)"
+    == "line 3: event: must be one of the allowed values (finished, audited, adopted, withdrawn)"
 }
 
 test "a damaged log is read or refused, and never causes a panic" (position: u8, byte: u8?) {
