@@ -546,6 +546,160 @@ test "a levels file with no plan column has no plan to adopt" {
   })
 }
 
+test "a withdrawal releases the clean audits that it held back" {
+  with_tool(() => {
+    expect run_on_log("levels", [
+      "finished,A1,Ana,totals,",
+      "finished,A2,Ana,totals,",
+      "finished,A3,Ana,totals,",
+      "audited,A2,,,clean",
+      "audited,A3,,,clean",
+      "withdrawn,A1,,,",
+    ]) == printed(["clerk,task,level,percent,clean_run", "Ana,totals,light,10,2"])
+  })
+}
+
+test "a promotion by a withdrawal applies only to the items that are finished after it" {
+  with_tool(() => {
+    expect run_on_log("queue", [
+      "finished,A1,Ana,totals,",
+      "finished,A2,Ana,totals,",
+      "finished,A3,Ana,totals,",
+      "finished,A4,Ana,totals,",
+      "audited,A2,,,clean",
+      "audited,A3,,,clean",
+      "withdrawn,A1,,,",
+      "finished,A5,Ana,totals,",
+      "finished,A9,Ana,totals,",
+    ]) == printed(["item,clerk,task,action", "A4,Ana,totals,check", "A9,Ana,totals,check"])
+  })
+}
+
+test "a recall passes over a withdrawn item, and a recalled item can be withdrawn" {
+  with_tool(() => {
+    expect run_on_log("queue", [
+      "finished,A1,Ana,totals,",
+      "audited,A1,,,clean",
+      "finished,A2,Ana,totals,",
+      "audited,A2,,,clean",
+      "finished,A3,Ana,totals,",
+      "finished,A4,Ana,totals,",
+      "finished,A5,Ana,totals,",
+      "finished,A6,Ana,totals,",
+      "finished,A7,Ana,totals,",
+      "withdrawn,A4,,,",
+      "audited,A6,,,critical",
+      "withdrawn,A5,,,",
+    ]) == printed(["item,clerk,task,action", "A3,Ana,totals,recheck", "A7,Ana,totals,recheck"])
+  })
+}
+
+test "a withdrawal leaves the run and the clerk's row alone, even if it's repeated" {
+  with_tool(() => {
+    expect run_on_log("levels", [
+      "finished,A1,Ana,totals,",
+      "audited,A1,,,clean",
+      "finished,A2,Ana,totals,",
+      "withdrawn,A2,Ana,totals,",
+      "withdrawn,A2,,,",
+      "finished,A3,Ana,totals,",
+      "audited,A3,,,clean",
+      "finished,B1,Ben,vendors,",
+      "withdrawn,B1,Ben,,",
+    ])
+      == printed([
+        "clerk,task,level,percent,clean_run", "Ana,totals,light,10,2", "Ben,vendors,full,100,0",
+      ])
+  })
+}
+
+test "a withdrawn item's clean audit counts whenever it comes, and across an adoption" {
+  plans = [
+    "plan,level,percent,clean_run",
+    "jan,full,100,0",
+    "jan,light,10,2",
+    "feb,full,100,0",
+    "feb,light,20,3",
+  ]
+  with_tool(() => {
+    write_plans_and_log(plans, [
+      "finished,A1,Ana,totals,",
+      "finished,A2,Ana,totals,",
+      "finished,A3,Ana,totals,",
+      "finished,A4,Ana,totals,",
+      "audited,A1,,,clean",
+      "withdrawn,A1,,,",
+      "withdrawn,A2,,,",
+      "withdrawn,A3,,,",
+      "adopted,feb,,,",
+      "audited,A4,,,clean",
+      "audited,A2,,,clean",
+    ])
+    expect run_report("levels")
+      == printed(["clerk,task,level,percent,clean_run,plan", "Ana,totals,light,20,3,feb"])
+  })
+}
+
+test "a withdrawal of an item that no earlier line finished is refused" {
+  with_tool(() => {
+    expect run_on_log("queue", [
+      "finished,A1,Ana,totals,",
+      "withdrawn,A2,,,",
+      "finished,A2,Ana,totals,",
+    ]) == refused("log.csv: line 3: this item hasn't been finished")
+  })
+}
+
+test "a withdrawn item's id stays taken" {
+  with_tool(() => {
+    expect run_on_log("queue", [
+      "finished,A1,Ana,totals,",
+      "withdrawn,A1,,,",
+      "finished,A1,Ana,totals,",
+    ]) == refused("log.csv: line 4: this item has already been finished")
+  })
+}
+
+test "a withdrawal that names another clerk is refused" {
+  with_tool(() => {
+    expect run_on_log("queue", [
+      "finished,A1,Ana,totals,",
+      "finished,B1,Ben,totals,",
+      "withdrawn,B1,Ben,,",
+      "withdrawn,A1,Ben,,",
+    ]) == refused("log.csv: line 5: this item was finished by another clerk or on another task")
+  })
+}
+
+test "a withdrawal that has a result is refused" {
+  with_tool(() => {
+    expect run_on_log(each("levels", "queue"), ["finished,A1,Ana,totals,", "withdrawn,A1,,,clean"])
+      == refused("log.csv: line 3: a withdrawal can't have a result")
+  })
+}
+
+test "a critical error in a withdrawn item still demotes its clerk, and recalls their other work" {
+  withdrawal = "withdrawn,A4,,,"
+  error = "audited,A4,,,critical"
+  (earlier, later) = each((withdrawal, error), (error, withdrawal))
+  lines = [
+    "finished,A1,Ana,totals,",
+    "audited,A1,,,clean",
+    "finished,A2,Ana,totals,",
+    "audited,A2,,,clean",
+    "finished,A3,Ana,totals,",
+    "finished,A4,Ana,totals,",
+    earlier,
+    later,
+  ]
+  with_tool(() => {
+    expect run_on_log("levels", lines)
+      == printed(["clerk,task,level,percent,clean_run", "Ana,totals,full,100,0"])
+    expect run_on_log("queue", lines)
+      == printed(["item,clerk,task,action", "A3,Ana,totals,recheck"])
+  })
+}
+
 test "a wrong command line or a file that can't be read exits with 2" {
   with_tool(() => {
     expect run_command("queue levels.csv log.csv").exit_code == 2
