@@ -50,6 +50,18 @@ pub type Office {
     every other, other_place in @places { item == other or place != other_place }
   }
 
+  // Whatever happens next, an item that's withdrawn or audited is never in the queue again, and no
+  // result is ever wiped out.
+  claim every method {
+    every item: Text {
+      match (old self).status(item) {
+        some(:withdrawn) => @status(item) is some(:withdrawn | :audited(_))
+        some(:audited(verdict)) => @status(item) == :audited(verdict)
+        else => true
+      }
+    }
+  }
+
 // The statuses of a clerk's items on a task, in the order they were done.
 spec fn Office.history(self, assignment: Assignment) -> [Status] {
   if @tracks.get(assignment) is some(track) { track.statuses } else { [] }
@@ -202,6 +214,34 @@ pub fn Office.audit(edit self, item: Str, verdict: Verdict) fails Refusal {
 // Records that a finished item was lost or cancelled. It leaves the queue for good, and holds back
 // its clerk's run no longer. Its audit counts as usual, whether that comes before this or after.
 pub fn Office.withdraw(edit self, item: Str) fails Refusal {
+  spec before = old self
+  spec was_audited = before.status(item) is some(:audited(_))
+  claim fails == (before.status(item) is none)
+  claim if fails { identical(self, before) }
+  claim identical(self, Office { ..before, tracks: @tracks })
+  claim if succeeds {
+    @status(item) == if was_audited { before.status(item) } else { :withdrawn }
+  }
+
+  // No other item enters the queue or leaves it, and none is sampled again.
+  claim every other: Text { other == item or @status(other) == before.status(other) }
+  claim every other: Text { @assignment(other) == before.assignment(other) }
+
+  // Every clerk keeps their row, and only the item's own can change.
+  claim every assignment: Assignment { @tracks.has(assignment) == before.tracks.has(assignment) }
+  claim every assignment: Assignment {
+    @history(assignment).size == before.history(assignment).size
+  }
+
+  claim every other: Assignment {
+    before.assignment(item) == other or @history(other) == before.history(other)
+  }
+
+  // Withdrawing an item again, or one that's audited, changes nothing.
+  claim if was_audited or before.status(item) == :withdrawn {
+    every assignment: Assignment { @history(assignment) == before.history(assignment) }
+  }
+
   place = @places.get(item) else fail Refusal.not_finished
   @tracks.value_at(place.track).withdraw(place.position)
 }

@@ -131,11 +131,11 @@ pub proof fn an_error_never_waits(
 
 // Whether an item with the status `worse` reflects no better on its clerk than one with `better`.
 // An error isn't always worse than an audit that's still out, since it releases the clean audits
-// behind it.
+// behind it. A withdrawn item is neither better nor worse than an unchecked one.
 spec fn is_no_better(worse: Status, better: Status) -> Bool {
   worse == better
     or better is :audited(:clean)
-    or (worse is :queued(_) and better is :unchecked)
+    or (worse is not :audited(_) and better is :unchecked | :withdrawn)
     or (worse is :audited(:critical) and better is :audited(:minor))
 }
 

@@ -63,6 +63,24 @@ pub fn Track.adopt(edit self, take plan: Frozen<Plan>) {
 pub fn Track.withdraw(edit self, position: Size) {
   require position < @statuses.size
 
+  spec was = (old @statuses)[position]
+  claim @plan == old @plan
+  claim @statuses
+    == (old @statuses).with_item_at(position, if was is :audited(_) { was } else { :withdrawn })
+
+  // It never costs the clerk anything, and gains them nothing unless the item was in the queue.
+  spec levels = (old @plan).ladder.levels
+  spec before = rules.earned(levels, old @statuses)
+  claim rules.earned(levels, @statuses).rung >= before.rung
+      and rules.earned(levels, @statuses).clean_run >= before.clean_run by {
+    rules.worse_work_never_earns_more(levels, old @statuses, @statuses)
+  }
+
+  claim if was is not :queued(_) { rules.earned(levels, @statuses) == before } by {
+    rules.worse_work_never_earns_more(levels, old @statuses, @statuses)
+    rules.worse_work_never_earns_more(levels, @statuses, old @statuses)
+  }
+
   if @statuses[position] is :audited(_) { return }
 
   @tally.set(@plan.ladder, edit @statuses, position, :withdrawn)
