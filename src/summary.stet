@@ -175,7 +175,6 @@ proof fn stretches_add_up(ladder: Ladder, statuses: [Status], split: Int, end: I
     == opening_run(ladder, statuses[..split])
       + if total_lost(ladder, statuses[..split]) == 0 { opening } else { 0 }
 
-  rules.a_long_enough_run_promotes(ladder, statuses[..split])
   if split < end {
     stretches_add_up(ladder, statuses, split, end - 1)
     rules.a_long_enough_run_promotes(ladder, statuses[..end - 1])

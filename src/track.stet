@@ -76,10 +76,7 @@ pub fn Track.withdraw(edit self, position: Size) {
     rules.worse_work_never_earns_more(levels, old @statuses, @statuses)
   }
 
-  claim if was is not :queued(_) { rules.earned(levels, @statuses) == before } by {
-    rules.worse_work_never_earns_more(levels, old @statuses, @statuses)
-    rules.worse_work_never_earns_more(levels, @statuses, old @statuses)
-  }
+  claim if was is not :queued(_) { rules.earned(levels, @statuses) == before }
 
   if @statuses[position] is :audited(_) { return }
 
