@@ -77,6 +77,42 @@ It exits with 1 for a mistake in a file, and names the line; with 2 for a wrong 
 file that it can't read as UTF-8; and with 3 if a report couldn't be written in full. If the reader
 of a pipe goes away, as `| head` does, it exits quietly with 141.
 
+## Withdrawing an invoice
+
+A queued invoice that's lost or cancelled would hold back its clerk's run for good. Add a
+`withdrawn` line to the end of the log, as example/withdrawal.csv does:
+
+    event,item,clerk,task,result
+    finished,INV-103,Ana,totals,
+    finished,INV-104,Ana,totals,
+    finished,INV-105,Ana,totals,
+    finished,INV-106,Ana,totals,
+    audited,INV-104,,,clean
+    audited,INV-105,,,clean
+    withdrawn,INV-103,,,
+
+INV-103 leaves the queue, and the two clean audits that it held back promote Ana at once. INV-106
+was selected before that, so it's still to be checked.
+
+    $ tmp/sampling levels example/levels.csv example/withdrawal.csv --seed cebu
+    clerk,task,level,percent,clean_run
+    Ana,totals,reduced,25,2
+
+    $ tmp/sampling queue example/levels.csv example/withdrawal.csv --seed cebu
+    item,clerk,task,action
+    INV-106,Ana,totals,check
+
+Any finished item may be withdrawn, queued or not, and even at full checking. It's never in the
+queue again, and a recall passes over it. The withdrawal neither adds to the run nor ends it, and a
+second one changes nothing. The id stays taken, and the clerk keeps their row in the levels.
+
+**A withdrawal doesn't cancel an audit.** The item's result counts as usual, whether it comes before
+the withdrawal or after. A clean one adds to the run, and a recall goes back no further than that.
+An error still costs the clerk, and a critical one still recalls their other work.
+
+Like an audit, the line may leave out the clerk and the task. It's refused if it gives others than
+the item's own, if it has a result, or if no earlier line finished that item.
+
 ## Changing the plan
 
 Give the levels file a `plan` column, and if you like a `seed` column. The rows with the same plan
@@ -157,6 +193,14 @@ expect office.levels()[0].level.name == "full"
 expect office.plan_for("totals").name == "strict"
 ```
 
+To withdraw an item, give its id. Its status is then `:withdrawn`, unless it has an audit.
+
+```stet
+office.finish("INV-102", Assignment { clerk: "Ana", task: "totals" })
+office.withdraw("INV-102")
+expect office.queue().is_empty() and office.status("INV-102") == :withdrawn
+```
+
 The CSV files belong to the command: src/input.stet reads them, with src/sheet.stet and
 src/spellings.stet, and src/report.stet writes the two reports. The rule on capitals is the log's
 alone. An `Office` compares names exactly, so to it "Ana" and "ana" are two clerks.
@@ -175,32 +219,37 @@ states the rules.
 - Adopting a plan changes neither the queue nor whether any finished item was selected. It puts the
   plan in force for just the task that it names, or else for every task. No other event changes a
   task's plan.
-- An audit that's still out holds back the clean ones after it, but not an error.
+- A withdrawn item is never in the queue again, and withdrawing it puts no other item in and takes
+  no other out. Withdrawing it again, or after its audit, changes nothing.
+- Until it's audited, a withdrawn item counts toward the level and the run just as an unchecked one
+  does. A withdrawal never puts a clerk on a stricter level or shortens their run, and it changes
+  neither unless the item was in the queue. No event wipes out an audit's result.
+- An item in the queue holds back the clean audits after it, but not an error.
 - A clerk on a lighter level has at least as many clean audits as the plan in force needs for it,
   all after their last critical error and before their oldest item in the queue.
 - With the same work behind them, a clerk is never on a lighter level for an error than for a clean
   audit. An error can still end a wait, and so release a promotion.
-- A critical error recalls every unchecked item since that clerk's previous clean audit on the task.
-  No audit changes any other item.
+- A critical error recalls every unchecked item since that clerk's previous clean audit on the task,
+  except those that are withdrawn. No audit changes any other item.
 - No item is in the queue twice. The queue has exactly the items that were sampled or recalled and
-  haven't been audited, oldest first.
+  haven't been audited or withdrawn, oldest first.
 - The levels have one row for each clerk on each of their tasks, sorted by clerk and then by task.
 - Only the item's id, and the plan's seed and the clerk's level when it's finished, decide whether
   it's sampled. At full checking, every item is. The formula itself is only tested.
-- A finished item or an audit changes nothing for another clerk or another task. A refused event
-  changes nothing.
-- An event is refused only for a blank name, an item that's finished or audited twice, an audit of
-  an item that isn't finished, or an adoption for a task that has no finished item. A list of levels
-  is accepted exactly when it follows the rules above and each level has a name of its own. Which
-  message a refusal gets is only tested.
+- A finished item, an audit or a withdrawal changes nothing for another clerk or another task. A
+  refused event changes nothing.
+- An event is refused only for a blank name, an item that's finished or audited twice, an audit or a
+  withdrawal of an item that isn't finished, or an adoption for a task that has no finished item. A
+  list of levels is accepted exactly when it follows the rules above and each level has a name of
+  its own. Which message a refusal gets is only tested.
 - A long log doesn't slow an audit. Its steps have a fixed limit, plus a fixed amount for each item
   that it recalls. The speed of everything else is only tested.
 
 **The log.** If a log is accepted, each line after the header that isn't a blank row became one call
-of `finish`, `audit` or `adopt`, in order, with the cells under the right headings, and none of
-those calls was refused. Each adoption is of a plan that was read, with exactly the name on its
-line. No two of its clerks, and no two of its tasks, differ only in capitals, as Unicode's simple
-case folding defines them. That a good log is accepted is only tested.
+of `finish`, `audit`, `withdraw` or `adopt`, in order, with the cells under the right headings, and
+none of those calls was refused. Each adoption is of a plan that was read, with exactly the name on
+its line. No two of its clerks, and no two of its tasks, differ only in capitals, as Unicode's
+simple case folding defines them. That a good log is accepted is only tested.
 
 **The levels file.** If it's accepted, its plans have exactly as many levels in all as it has lines
 after the header that aren't blank rows. With no `plan` column it's one plan, which uses `--seed`.
@@ -222,14 +271,16 @@ are only tested.
 - The sampling formula, against known answers and on drawn seeds and ids, and how evenly it selects.
 - The values that are read from the levels file, the order of its plans, and the refusal of a blank
   plan or of another seed on a later row.
-- That no report or message shows a seed, and that files with no plans get the reports they used to.
-- The refusal of a carriage return in a cell, and of an audit that names the wrong clerk or task.
+- That no report or message shows a seed, and that files with no plans, and logs with no
+  withdrawals, get the reports they used to.
+- The refusal of a carriage return in a cell, and of an audit or a withdrawal that names the wrong
+  clerk or task.
 - That good files are accepted, on drawn logs and levels with their columns in any order.
 - The messages and their line numbers, and the exit codes 1, 2 and 141.
 
 Besides the proofs, the library is compared with a slow, separate model on drawn events. Scripts run
-the built program on a million items, with and without fifty adoptions, on one clerk's long history,
-and with output that can't be written or is cut short.
+the built program on a million items, also with fifty adoptions and with half of them withdrawn, on
+one clerk's long history, and with output that can't be written or is cut short.
 
 ## What's checked at run time
 

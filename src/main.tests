@@ -71,6 +71,18 @@ test "the README's change of plan prints what the README shows" {
   })
 }
 
+const example_withdrawal: [u8] = embed "../example/withdrawal.csv"
+
+test "the README's withdrawal prints what the README shows" {
+  with_tool(() => {
+    write_file("levels.csv", example_levels)
+    write_file("log.csv", example_withdrawal)
+    expect run_report("levels")
+      == printed(["clerk,task,level,percent,clean_run", "Ana,totals,reduced,25,2"])
+    expect run_report("queue") == printed(["item,clerk,task,action", "INV-106,Ana,totals,check"])
+  })
+}
+
 test "the levels and the queue, before and after a late critical error" {
   with_tool(() => {
     expect run_report("levels") == printed([
