@@ -227,29 +227,32 @@ states the rules.
 - An item in the queue holds back the clean audits after it, but not an error.
 - A clerk on a lighter level has at least as many clean audits as the plan in force needs for it,
   all after their last critical error and before their oldest item in the queue.
-- With the same work behind them, a clerk is never on a lighter level for an error than for a clean
-  audit. An error can still end a wait, and so release a promotion.
+- An error never leaves a clerk on a lighter level than a clean audit of that item would have. But
+  it does take the item out of the queue, so the clean audits that it held back may promote them.
 - A critical error recalls every unchecked item since that clerk's previous clean audit on the task,
   except those that are withdrawn. No audit changes any other item.
 - No item is in the queue twice. The queue has exactly the items that were sampled or recalled and
   haven't been audited or withdrawn, oldest first.
 - The levels have one row for each clerk on each of their tasks, sorted by clerk and then by task.
-- Only the item's id, and the plan's seed and the clerk's level when it's finished, decide whether
-  it's sampled. At full checking, every item is. The formula itself is only tested.
+- Whether an item is sampled depends only on its id, and on the seed and the clerk's level at the
+  time it's finished. At full checking, every item is. The formula itself is only tested.
 - A finished item, an audit or a withdrawal changes nothing for another clerk or another task. A
   refused event changes nothing.
 - An event is refused only for a blank name, an item that's finished or audited twice, an audit or a
   withdrawal of an item that isn't finished, or an adoption for a task that has no finished item. A
   list of levels is accepted exactly when it follows the rules above and each level has a name of
   its own. Which message a refusal gets is only tested.
-- A long log doesn't slow an audit. Its steps have a fixed limit, plus a fixed amount for each item
-  that it recalls. The speed of everything else is only tested.
+- However long the log is, recording an audit takes no more than a fixed number of steps, plus a
+  fixed number for each item that it recalls. Running times are only tested.
 
-**The log.** If a log is accepted, each line after the header that isn't a blank row became one call
-of `finish`, `audit`, `withdraw` or `adopt`, in order, with the cells under the right headings, and
-none of those calls was refused. Each adoption is of a plan that was read, with exactly the name on
-its line. No two of its clerks, and no two of its tasks, differ only in capitals, as Unicode's
-simple case folding defines them. That a good log is accepted is only tested.
+The rest is about the command. Its parts are proved one at a time. **That they all work on the same
+office, so that a report reflects every line of the log, is only tested.**
+
+**The log.** If a log is accepted, each line after the header, apart from blank rows, was read as
+exactly one event, in order and from the right columns, and an office accepted that event. Each
+adoption is of a plan that was read, with exactly the name on its line. No two of the log's clerks,
+and no two of its tasks, differ only in capitals, compared letter by letter. That a good log is
+accepted is only tested.
 
 **The levels file.** If it's accepted, its plans have exactly as many levels in all as it has lines
 after the header that aren't blank rows. With no `plan` column it's one plan, which uses `--seed`.
@@ -260,11 +263,11 @@ tested.
 marks, each report reads back as its header and exactly the office's rows, in order. How a percent
 is spelled, and that the `plan` column is there just when the levels file has one, are only tested.
 
-**The command.** The plans are read from LEVELS with the seed that was given, the office starts with
-the first, and the text of LOG is replayed once with those plans. A report run exits with 0 only
-after the whole report was written and flushed, and with 3 exactly when writing it failed. That a
-good run succeeds, how the command line is parsed and that the right report is made from that office
-are only tested.
+**The command.** The plans are read from the levels file with the seed that was given, the office
+starts with the first, and the log is replayed once with those plans. The command exits with 0 only
+after the whole report was written, and with 3 exactly when writing it failed, unless a closed pipe
+ended it first. That a good run succeeds, how the command line is read and that you get the report
+you asked for are only tested.
 
 ## What's only tested
 
