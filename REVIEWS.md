@@ -43,3 +43,51 @@ earned `light` with clean audits of A1 and A2, and then finishes A3, A4 and A5, 
 7. **A log cut short inside its last cell can name another item.** With `item` as the last column,
    `withdrawn,,,,INV-103` cut to `withdrawn,,,,INV-10` takes INV-10 out of the queue, if there is
    one. With the columns in README.md's order, the cuts that I tried were refused.
+
+## 2027-01-07, of b34b522: no bug found
+
+This review looked where the one above didn't. Its seven points still stand.
+
+### What I tried
+- Long histories: 150 random logs, with up to 5,561 items for one clerk on one task, against a model
+  written for this review. They had late audits, recalls, withdrawals and three plans of up to seven
+  levels, with ids and seeds that were long or not ASCII. Both reports agreed every time.
+- 15,000 pairs of files with stray quotes, control characters, huge numbers or missing bytes. None
+  caused a panic or showed a seed, and no refusal printed a report. Nor did any wrong command line
+  that I tried show a seed.
+- 1,432 pairs of a capital and its small letter, from all of Unicode. Each clash was refused.
+- What a spreadsheet may save: UTF-16, Windows-1252, semicolons, `sep=`, `10%` and lone CRs. Each was
+  refused, as were two logs joined together and a line appended with no line break before it.
+- A log replaced again and again while it was read. Each run gave one version's whole report, or
+  exited with 2 and said that the file had changed.
+- The library, added to another project with `stet add`, as README.md says.
+- Odd shapes, each under 5 s: a million clerks (also with fifty adoptions), 16,384 columns, a cell of
+  17 MB, and a million critical errors in reverse order. A million items with a new seed every day
+  for ten years took 1 s. With other levels every day it took 41 s, but that's 3,650 adoptions, and
+  the ticket asked for fifty.
+
+### For the owner to decide
+None of these breaks a stated rule, but each exits with 0 and no warning. As above, the levels are
+`full,100,0` and `light,10,2`, the seed is `cebu`, and Ana starts with clean audits of A1 and A2.
+
+8. **A mistyped id on a clean audit can cancel a recall.** Ana finishes A3, A4 and A5, none of them
+   sampled, and Ben's B4 is queued. His result is typed as `audited,A4,,,clean`, which counts as a
+   spot check. Then A5 is critical, and nothing is recalled, where A3 and A4 would have been. With
+   `Ben` on the line, it's refused. Should an audit of an item that isn't queued have to name its
+   clerk?
+9. **A misspelled `seed` heading keeps a leaked seed in use.** `feb` has the same levels and the seed
+   `mactan`, but the heading is `new seed`, or `seed` with a no-break space after it. After
+   `adopted,feb,,,` Ana finishes B1 and B21. The column is ignored, so `cebu` selects B21, where
+   `mactan` selects B1. The levels report says `feb` either way. Should it say whether a plan has a
+   seed of its own?
+10. **A curly ditto mark is a clerk.** A word processor or a phone may turn `"` into `”`. Ana
+    finishes A3, and then `finished,A4,”,totals,` comes back critical. She stays on `light`, A3 isn't
+    recalled, and the levels gain a clerk called `”`. `〃` and `''` are taken as clerks too. Should
+    a name need a letter or a digit?
+11. **Correcting a result drops queued items** (NOTES.md names this gap, and README.md doesn't). A2
+    is logged as `minor` by mistake, so A3, A4 and A5 are all queued. Once that line is corrected to
+    `clean`, the queue is empty, and none of them was audited. A second audit is refused, so there's
+    no other way to correct it. Should there be a line for a correction?
+12. **A levels file cut short in its last cell is accepted,** with the columns in README.md's order.
+    `light,10,200` cut to `light,10,2` promotes Ana 198 audits early, and A3, A4 and A5 drop out of
+    the queue. As in point 7, the only sign is that the last line has no line break.
