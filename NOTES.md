@@ -1,14 +1,7 @@
 # Notes
 
 ## Open questions about the spec
-1. **Does an error in a withdrawn item still count?** Here it does, whether it's reported before the
-   withdrawal or after, and a critical one recalls the clerk's other work. The ticket says that a
-   withdrawn item "doesn't count against its clerk", and speaks only of a clean result. But it
-   doesn't lift rules 2 and 3 below, and if the error were dropped, cancelling an invoice would
-   wipe out a mistake. The alternative is to drop it, which means changing those two rules.
-2. **Does a withdrawn item's clean audit still stop a recall?** Here it does, since a clean result
-   "counts as usual", and by rule 3 a recall goes back no further than the previous clean audit. So
-   a recall "carries on beyond" a withdrawn item only if that has no clean audit.
+None.
 
 ## Rules that must always hold
 1. A clerk earns lighter checking only through clean audits that have returned, counted in the
@@ -48,6 +41,8 @@
 - Withdrawing an item that's already audited is accepted and changes nothing, so its result and any
   recall that it caused stand. In the library, an item's status is `withdrawn` only while it has no
   audit.
+- An error in a withdrawn item still counts, whether it's reported before the withdrawal or after,
+  and a withdrawn item's clean audit still stops a recall.
 - A withdrawal can't be undone by a later line, so a wrong one is corrected in the log itself.
 - An item is selected or passed over once, when it's finished, by the plan and the level that its
   clerk has then. A later change of either doesn't revisit it, and only a recall does.
