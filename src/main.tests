@@ -712,6 +712,60 @@ test "a critical error in a withdrawn item still demotes its clerk, and recalls 
   })
 }
 
+// Ana has earned light after these, which are lines 2 to 5.
+const ana_earns_light: List<Str> = [
+  "finished,A1,Ana,totals,",
+  "audited,A1,,,clean",
+  "finished,A2,Ana,totals,",
+  "audited,A2,,,clean",
+]
+
+fn run_after_promotion(command: Str, lines: [Str]) -> CommandResult {
+  run_on_log(command, ana_earns_light + lines)
+}
+
+const spot_check_rule = "this item isn't in the queue, and a spot check must name its clerk"
+
+test "a result for Ben's B4 that's typed as A4 can't cancel Ana's recall" {
+  with_tool(() => {
+    expect run_after_promotion(each("levels", "queue"), [
+      "finished,A3,Ana,totals,",
+      "finished,A4,Ana,totals,",
+      "finished,A5,Ana,totals,",
+      "finished,B4,Ben,totals,",
+      "audited,A4,,{each("", "totals")},{each("clean", "minor", "critical")}",
+      "audited,A5,Ana,,critical",
+    ]) == refused("log.csv: line 10: {spot_check_rule}")
+  })
+}
+
+test "an audit needn't name the clerk of an item that's recalled or withdrawn" {
+  lines = [
+    "event,item,clerk,task,result,note",
+    "finished,A1,Ana,totals,,",
+    "audited,A1,,,clean,",
+    "finished,A2,Ana,totals,,",
+    "audited,A2,,,clean,",
+    "finished,A3,Ana,totals,,",
+    "finished,A4,Ana,totals,,",
+    "finished,A5,Ana,totals,,",
+    "finished,A6,Ana,totals,,",
+    `finished,A7,Ana,totals,,""""`,
+    "finished,A8,Ana,totals,,",
+    "withdrawn,A4,,,,",
+    `audited,A6,Ana,,critical,"wrong total, 12"" pipe"`,
+    "withdrawn,A5,,,,",
+    "audited,A5,,,clean,",
+    "audited,A8,,,minor,",
+  ]
+  with_tool(() => {
+    write_file("levels.csv", two_levels)
+    write_file("log.csv", "{lines.join("\r\n")}\r\n")
+    expect run_report("queue")
+      == printed(["item,clerk,task,action", "A3,Ana,totals,recheck", "A7,Ana,totals,recheck"])
+  })
+}
+
 test "a wrong command line or a file that can't be read exits with 2" {
   with_tool(() => {
     expect run_command("queue levels.csv log.csv").exit_code == 2
