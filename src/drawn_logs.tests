@@ -37,6 +37,17 @@ fn Layout.row(self, value_in: fn(Column) -> Text) -> Text {
   @columns().map(column => @cell(value_in(column))).join(",")
 }
 
+fn Layout.audited_row(self, item: Str, named: Assignment, verdict: Verdict) -> Text {
+  @row(column => match column {
+    :event => "audited"
+    :item => item
+    :clerk => named.clerk
+    :task => named.task
+    :result => verdict.name
+    :note => ""
+  })
+}
+
 fn Layout.file(self, rows: [Text]) -> Text {
   ending = if @has_crlf { "\r\n" } else { "\n" }
   header = @row(column => if @has_capitals { column.name.upper_ascii() } else { column.name })
@@ -115,15 +126,14 @@ fn Log.add_audited(edit self, audit: Audit) {
 
   item = candidates[Int(audit.number) % candidates.size]
   assignment = copy @office.assignment(item) else panic("it was finished")
+  is_spot_check = @office.status(item) == :unchecked
+  named = Assignment {
+    clerk: if audit.names_clerk or is_spot_check { assignment.clerk } else { "" },
+    task: if audit.names_task { assignment.task } else { "" },
+  }
+
   @office.audit(item, audit.verdict)
-  @rows.push(@layout.row(column => match column {
-    :event => "audited"
-    :item => item
-    :clerk => if audit.names_clerk { assignment.clerk } else { "" }
-    :task => if audit.names_task { assignment.task } else { "" }
-    :result => audit.verdict.name
-    :note => ""
-  }))
+  @rows.push(@layout.audited_row(item, named, audit.verdict))
 }
 
 fn Log.add_withdrawn(edit self, withdrawal: Withdrawal) {
@@ -232,6 +242,33 @@ test "a row with one cell filled is refused at its line, and the lines before it
   }
 
   panic("the row was skipped")
+}
+
+test "an audit with no clerk is refused if its item is unchecked, and only then" (
+  layout: Layout,
+  lines: List<Line>,
+  verdict: Verdict,
+  names_task: Bool,
+) {
+  // This promotes a clerk, and some of her next items go unchecked.
+  work: Line = :finished(:plain, :plain, none)
+  clean = Audit { number: 0, verdict: :clean, names_clerk: false, names_task: false }
+  log = write_log(layout, [work, :audited(clean), work, work, work] + lines)
+
+  for item in log.items {
+    status = log.office.status(item)
+    if status is some(:audited(_)) { continue }
+
+    task = if names_task { log.office.assignment(item)?.task else "" } else { "" }
+    row = layout.audited_row(item, Assignment { clerk: "", task }, verdict)
+    var office = new_office(), refused_line: Int? = none
+    input.replay(edit office, plans, layout.file(log.rows + [row])) catch invalid {
+      refused_line = invalid.line
+      log.expect_same_as(office)
+    }
+
+    expect refused_line == if status == :unchecked { 2 + log.rows.size } else { none }
+  }
 }
 
 table LineBreak | text: Str {

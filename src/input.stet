@@ -138,6 +138,14 @@ pub fn replay(edit office: Office, plans: [Plan], log: Str) {
       and event_has(log, events_told(), "result", verdict.name)
   }
 
+  // An unchecked item never gets a result from a line that doesn't name its clerk.
+  claim before Office.audit(current, item, _) {
+    if current.status(item) == :unchecked {
+      current.assignment(item) is some(keyed)
+        and event_has(log, events_told(), "clerk", keyed.clerk)
+    }
+  }
+
   claim before Office.adopt(_, plan, task) {
     event_has(log, events_told(), "event", "adopted")
       and event_has(log, events_told(), "item", plan.name)
