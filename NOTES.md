@@ -20,11 +20,13 @@ None.
 9. An accepted log never has two clerks, or two tasks, that differ only in capitals.
 10. Adopting a plan never changes the queue, or whether an item already finished was selected.
 11. No clerk is on a level without the returned clean audits that the plan in force requires for it.
-12. Files with no `plan` column and no `adopted` line get the same reports as they did before there
-    were plans.
+12. Accepted files with no `plan` column and no `adopted` line get the same reports as they did
+    before there were plans.
 13. A withdrawn item is never in the queue again.
 14. Withdrawing an item puts no other item into the queue, and takes no other out.
-15. Logs with no `withdrawn` line get the same reports as they did before there were withdrawals.
+15. Accepted logs with no `withdrawn` line get the same reports as they did before there were
+    withdrawals.
+16. An unchecked item never gets a result from a line that doesn't name its clerk.
 
 ## Other rules
 - A recall starts after the nearest earlier item, in work order, whose clean audit has already
@@ -56,8 +58,8 @@ None.
 - A recalled item holds back a run just as a sampled one does, and its audit counts like any other.
 - An item that's already in the queue when a recall covers it keeps its place and its action.
 - A recall stands even if a clean audit that would have shortened it returns afterward.
-- An audit of an item that wasn't in the queue, such as a spot check or a customer's complaint, is
-  accepted and counts like any other.
+- An audit of an unchecked item, such as a spot check or a customer's complaint, counts like any
+  other. Only the log has to name its clerk, and `Office.audit` doesn't ask for one.
 - An item has one audit, withdrawn or not. A second is refused, so a wrong result is corrected in
   the log itself.
 - An item's id is unique across all clerks and tasks, and finishing it again is refused.

@@ -35,12 +35,17 @@ a spreadsheet may otherwise turn 000123 into 123, or round a long one.
     reduced,25,2
     light,10,5
 
-**The log** is a CSV file with a line for each event, in the order they happened. An audit may leave
-out the clerk and the task.
+**The log** is a CSV file with a line for each event, in the order they happened. An audit of an item
+that's queued or withdrawn may leave out the clerk and the task.
 
     event,item,clerk,task,result
     finished,INV-101,Ana,totals,
     audited,INV-101,,,clean
+
+**A spot check must name its clerk,** as in `audited,INV-103,Ana,,clean`. That's any audit of an item
+that's unchecked at that line, and without the name it's refused, since its id may be mistyped. An
+older log may need those names added. **A mistyped id can still pass** if it lands on a queued or
+withdrawn item or on one of the same clerk's, or if it's on a withdrawal.
 
 Spell each clerk and each task the same way throughout. A finished line is refused if its clerk
 differs only in capitals from the clerk of an earlier one, as `ana` does from `Ana` or `NIÑO` from
@@ -110,8 +115,8 @@ second one changes nothing. The id stays taken, and the clerk keeps their row in
 the withdrawal or after. A clean one adds to the run, and a recall goes back no further than that.
 An error still costs the clerk, and a critical one still recalls their other work.
 
-Like an audit, the line may leave out the clerk and the task. It's refused if it gives others than
-the item's own, if it has a result, or if no earlier line finished that item.
+The line may leave out the clerk and the task. It's refused if it gives others than the item's own,
+if it has a result, or if no earlier line finished that item.
 
 ## Changing the plan
 

@@ -235,7 +235,16 @@ fn find_mistake(office: Office, row: LogRow) -> Str? {
       keyed = try office.assignment(row.item)
       agrees =
         (row.clerk == "" or row.clerk == keyed.clerk) and (row.task == "" or row.task == keyed.task)
-      if agrees { none } else { "this item was finished by another clerk or on another task" }
+      if not agrees {
+        return "this item was finished by another clerk or on another task"
+      }
+
+      // Most mistyped ids land on an unchecked item, where a clean result would stop a recall.
+      if row.event is :audited and row.clerk == "" and office.status(row.item) == :unchecked {
+        return "this item isn't in the queue, and a spot check must name its clerk"
+      }
+
+      none
     }
     (:adopted, none) if row.clerk == "" => none
     (:adopted, _) => "an adoption can't have a clerk or a result"

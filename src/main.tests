@@ -154,7 +154,7 @@ test "the seed also decides the levels, since a sampled item holds back a run" {
         audited,a,,,clean
         finished,4,Ana,totals,
         finished,b,Ana,totals,
-        audited,b,,,clean
+        audited,b,Ana,,clean
         """,
     )
     header = "clerk,task,level,percent,clean_run"
@@ -207,7 +207,7 @@ fn log_with_notes(on_a4: Str, on_audit: Str, on_a5: Str) -> Text {
     audited,A2,,,clean,
     finished,A3,Ana,totals,,rush job
     finished,A4,Ana,totals,,{on_a4}
-    audited,A3,,,critical,{on_audit}
+    audited,A3,Ana,,critical,{on_audit}
     finished,A5,Ana,totals,,{on_a5}
 
     """
@@ -397,7 +397,7 @@ test "a plan for one task sets its clerks' levels by their audits, and not by th
       "finished,A2,Ana,totals,",
       "audited,A2,,,clean",
       "finished,A3,Ana,totals,",
-      "audited,A3,,,clean",
+      "audited,A3,Ana,,clean",
       "finished,A4,Ana,vendors,",
       "audited,A4,,,clean",
       "finished,A5,Ana,vendors,",
@@ -600,7 +600,7 @@ test "a recall passes over a withdrawn item, and a recalled item can be withdraw
       "finished,A6,Ana,totals,",
       "finished,A7,Ana,totals,",
       "withdrawn,A4,,,",
-      "audited,A6,,,critical",
+      "audited,A6,Ana,,critical",
       "withdrawn,A5,,,",
     ]) == printed(["item,clerk,task,action", "A3,Ana,totals,recheck", "A7,Ana,totals,recheck"])
   })
@@ -692,8 +692,8 @@ test "a withdrawal that has a result is refused" {
 
 test "a critical error in a withdrawn item still demotes its clerk, and recalls their other work" {
   withdrawal = "withdrawn,A4,,,"
-  error = "audited,A4,,,critical"
-  (earlier, later) = each((withdrawal, error), (error, withdrawal))
+  (earlier, later) =
+    each((withdrawal, "audited,A4,,,critical"), ("audited,A4,Ana,,critical", withdrawal))
   lines = [
     "finished,A1,Ana,totals,",
     "audited,A1,,,clean",
@@ -736,6 +736,18 @@ test "a result for Ben's B4 that's typed as A4 can't cancel Ana's recall" {
       "audited,A4,,{each("", "totals")},{each("clean", "minor", "critical")}",
       "audited,A5,Ana,,critical",
     ]) == refused("log.csv: line 10: {spot_check_rule}")
+  })
+}
+
+test "a spot check with no clerk is refused, whatever a later line does to its item" {
+  with_tool(() => {
+    later = each("withdrawn,A3,,,", "audited,A4,Ana,,critical", "finished,A5,Ana,totals,")
+    expect run_after_promotion("queue", [
+      "finished,A3,Ana,totals,",
+      "finished,A4,Ana,totals,",
+      "audited,A3,,,{each("clean", "critical")}",
+      later,
+    ]) == refused("log.csv: line 8: {spot_check_rule}")
   })
 }
 

@@ -11,7 +11,9 @@ awk 'BEGIN {
 # Each of 100 clerks has 50 clean audits, and then keys 10,000 more items.
 awk 'BEGIN {
   print "event,item,clerk,task,result"
-  for (i = 0; i < 5000; i++) printf "finished,first-%d,c%d,totals,\naudited,first-%d,,,clean\n", i, i % 100, i
+  for (i = 0; i < 5000; i++) {
+    printf "finished,first-%d,c%d,totals,\naudited,first-%d,c%d,,clean\n", i, i % 100, i, i % 100
+  }
   for (i = 0; i < 1000000; i++) printf "finished,INV-%d,c%d,totals,\n", i, i % 100
 }' > log.csv
 

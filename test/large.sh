@@ -10,7 +10,7 @@ awk 'BEGIN {
   print "event,item,clerk,task,result"
   for (i = 0; i < 100; i++) printf "finished,first-%d,c%d,totals,\naudited,first-%d,,,clean\n", i, i, i
   for (i = 0; i < 1000000; i++) printf "finished,INV-%d,c%d,totals,\n", i, i % 100
-  for (i = 0; i < 100; i++) printf "audited,INV-%d,,,critical\n", i
+  for (i = 0; i < 100; i++) printf "audited,INV-%d,c%d,,critical\n", i, i
 }' > log.csv
 
 # All the other items are in the queue, once each and in order.

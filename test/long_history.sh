@@ -20,7 +20,7 @@ awk 'BEGIN {
 "$PROGRAM" queue levels.csv reaudit.csv --seed cebu > sampled.csv
 awk -F, 'NR > 1 { is_sampled[$1] = 1; printf "audited,%s,,,clean\n", $1 }
 END {
-  for (i = 0; i < 250000; i++) if (!(("INV-" i) in is_sampled)) printf "audited,INV-%d,,,clean\n", i
+  for (i = 0; i < 250000; i++) if (!(("INV-" i) in is_sampled)) printf "audited,INV-%d,Ana,,clean\n", i
 }' sampled.csv >> reaudit.csv
 expect_level reaudit.csv rare,0.01,250001
 
