@@ -778,6 +778,28 @@ test "an audit needn't name the clerk of an item that's recalled or withdrawn" {
   })
 }
 
+const clash = "differs only in capitals, white space or invisible characters"
+
+test "a no-break space after Ana doesn't make another clerk, who would take her error" {
+  with_tool(() => {
+    expect run_after_promotion(each("levels", "queue"), [
+      "finished,A3,Ana,totals,",
+      "finished,A4,Ana\u{a0},totals,",
+      "audited,A4,,,critical",
+    ]) == refused("log.csv: line 7: the clerk {clash} from the one on line 2")
+  })
+}
+
+test "white space and invisible characters don't tell clerks or tasks apart, anywhere in a name" {
+  name = each("AnaCruz", "Ana  Cruz", "ana\tcruz", "\u{200e}Ana Cruz", "A\u{ad}na Cruz\u{fe0f}")
+  with_tool(() => {
+    expect run_on_log("levels", ["finished,A1,Ana Cruz,totals,", "finished,A2,{name},totals,"])
+      == refused("log.csv: line 3: the clerk {clash} from the one on line 2")
+    expect run_on_log("levels", ["finished,A1,Ben,{name},", "finished,A2,Ben,Ana Cruz,"])
+      == refused("log.csv: line 3: the task {clash} from the one on line 2")
+  })
+}
+
 test "a wrong command line or a file that can't be read exits with 2" {
   with_tool(() => {
     expect run_command("queue levels.csv log.csv").exit_code == 2
