@@ -316,29 +316,34 @@ test "a line break in any cell of any row is refused at the line where the cell 
   panic("the line break was accepted")
 }
 
-// Two spellings differ only in capitals if they have the same number.
-table Spelling    | value: Str    | number: Int {
-  title           | "Niño"        | 1
-  lower           | "niño"        | 1
-  upper           | "NIÑO"        | 1
-  upper_accent    | "NiÑo"        | 1
-  no_accent       | "Nino"        | 2
-  separate_accent | "Nin\u{303}o" | 3
-  inner_space     | "Ni ño"       | 4
-  greek           | "Νίκος"       | 5
-  greek_upper     | "ΝΊΚΟΣ"       | 5
-  sharp_s         | "Weiß"        | 6
-  double_s        | "WEISS"       | 7
+// Two spellings clash if they have the same number.
+table Spelling    | value: Str       | number: Int {
+  title           | "Niño"           | 1
+  lower           | "niño"           | 1
+  upper           | "NIÑO"           | 1
+  upper_accent    | "NiÑo"           | 1
+  inner_space     | "Ni ño"          | 1
+  no_break_space  | "Niño\u{a0}"     | 1
+  soft_hyphen     | "NI\u{ad}ÑO"     | 1
+  no_accent       | "Nino"           | 2
+  direction_mark  | "\u{200e}Ni\tno" | 2
+  separate_accent | "Nin\u{303}o"    | 3
+  hyphen          | "Ni-ño"          | 4
+  greek           | "Νίκος"          | 5
+  greek_upper     | "ΝΊΚΟΣ"          | 5
+  sharp_s         | "Weiß"           | 6
+  double_s        | "WEISS"          | 7
 }
 
 // The refusal that's due if the last of these spellings clashes. The first is on line 2.
 fn clash_in(column: Str, spellings: [Spelling]) -> Text? {
   latest = try spellings.last()
   first = try spellings.find_where(other => other != latest and other.number == latest.number)
-  "line {spellings.size + 1}: the {column} differs only in capitals from the one on line {first + 2}"
+  "line {spellings.size + 1}: the {column} differs only in capitals, white space or invisible "
+    + "characters from the one on line {first + 2}"
 }
 
-test "a log is refused at its first slip of capitals, and only for one" (
+test "a log is refused at its first clash of spellings, and only for one" (
   layout: Layout,
   works: List<(Spelling, Spelling)>,
 ) {

@@ -1,5 +1,4 @@
 // Reads the quality lead's two CSV files: the levels and the log.
-import unicode
 import ./draw { Seed }
 import ./ladder { Ladder, Level, Percent }
 import ./office { Assignment, Office, Refusal }
@@ -108,8 +107,9 @@ spec fn event_has(log: Str, index: Int, heading: Str, value: Str) -> Bool {
   0 <= index < rows.size - 1 and sheet.has_cell(rows[0], rows[index + 1], heading, value)
 }
 
-spec fn differ_only_in_capitals(name: Str, other: Str) -> Bool {
-  name != other and unicode.folded(name) == unicode.folded(other)
+// Whether two names differ, but only in capitals, white space or invisible characters.
+spec fn clash(name: Str, other: Str) -> Bool {
+  name != other and spellings.visible_chars(name) == spellings.visible_chars(other)
 }
 
 // Tells the office of each event in the log. If a line is refused, the ones before it stay applied.
@@ -163,11 +163,10 @@ pub fn replay(edit office: Office, plans: [Plan], log: Str) {
       and event_has(log, events_told(), "result", "")
   }
 
-  // No slip of capitals splits one clerk's work, or one task's, in two.
+  // No slip of capitals, white space or invisible characters splits a clerk or a task in two.
   claim before Office.finish(_, _, assignment) {
     every Office.finish(_, _, earlier) returned _ {
-      not differ_only_in_capitals(assignment.clerk, earlier.clerk)
-        and not differ_only_in_capitals(assignment.task, earlier.task)
+      not clash(assignment.clerk, earlier.clerk) and not clash(assignment.task, earlier.task)
     }
   }
 

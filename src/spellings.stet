@@ -3,6 +3,13 @@ import unicode
 
 data Spelling { name: Text, line: Int }
 
+// A name's code points with their case folded, and without any that are White_Space or
+// Default_Ignorable_Code_Point. The blank ones are all of the former and a few of the latter.
+pub spec fn visible_chars(name: Str) -> List<Int> {
+  utf8_chars(unicode.folded(name))
+    .filter(code => not is_blank_char(code) and not unicode.is_default_ignorable_spec(code))
+}
+
 // The keys are the names with their case folded. unicode.name_key would also match names that
 // differ in more than capitals, such as "Weiß" and "Weiss".
 pub type Spellings { first: Map<Text, Spelling> }
