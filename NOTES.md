@@ -17,7 +17,8 @@ None.
 7. The same levels, seed and log always select the same items.
 8. If a file is accepted, each line after its header that isn't a blank row counted as exactly one
    event or one level.
-9. An accepted log never has two clerks, or two tasks, that differ only in capitals.
+9. An accepted log never has two clerks, or two tasks, that differ only in capitals, white space or
+   invisible characters.
 10. Adopting a plan never changes the queue, or whether an item already finished was selected.
 11. No clerk is on a level without the returned clean audits that the plan in force requires for it.
 12. Accepted files with no `plan` column and no `adopted` line get the same reports as they did

@@ -48,10 +48,12 @@ older log may need those names added. **A mistyped id can still pass** if it lan
 withdrawn item or on one of the same clerk's, or if it's on a withdrawal.
 
 Spell each clerk and each task the same way throughout. A finished line is refused if its clerk
-differs only in capitals from the clerk of an earlier one, as `ana` does from `Ana` or `NIÑO` from
-`Niño`, and likewise for its task. The message names both lines. **Any other misspelling, such as
-`Anna` or `Nino`, is still a new clerk** or task, and a critical error under that name neither
-demotes the real clerk nor recalls their work. Item ids are compared exactly, so `a1` isn't `A1`.
+differs from the clerk of an earlier one only in capitals, white space or invisible characters
+(Unicode's White_Space and Default_Ignorable_Code_Point), and likewise for its task. So `NIÑO`
+clashes with `Niño`, and `AnaCruz` with `Ana Cruz`. The message names both lines. **Any other
+misspelling, such as `Anna` or `Nino`, is still a new clerk** or task, and a critical error under
+that name neither demotes the real clerk nor recalls their work. Item ids are compared exactly, so
+`a1` isn't `A1`.
 
 Capitals are compared letter by letter, so `WEISS` and `Weiß` are two clerks, and so are `İpek` and
 `ipek`. An `ñ` that's saved as two characters, n and a tilde, isn't the usual `ñ` either. So `Niño`
@@ -256,8 +258,9 @@ office, so that a report reflects every line of the log, is only tested.**
 **The log.** If a log is accepted, each line after the header, apart from blank rows, was read as
 exactly one event, in order and from the right columns, and an office accepted that event. Each
 adoption is of a plan that was read, with exactly the name on its line. No two of the log's clerks,
-and no two of its tasks, differ only in capitals, compared letter by letter. That a good log is
-accepted is only tested.
+and no two of its tasks, differ only in capitals (compared letter by letter), white space or
+invisible characters. An unchecked item gets a result only from a line that names its clerk. That a
+good log is accepted is only tested.
 
 **The levels file.** If it's accepted, its plans have exactly as many levels in all as it has lines
 after the header that aren't blank rows. With no `plan` column it's one plan, which uses `--seed`.

@@ -189,8 +189,8 @@ pub fn replay(edit office: Office, plans: [Plan], log: Str) {
     row = read_log_row(rows, columns)
     if find_mistake(office, row) is some(reason) { fail rows.mistake(reason) }
     if row.event is :finished {
-      if clerks.add(row.clerk, rows.line) is some(line) { fail other_capitals(rows, "clerk", line) }
-      if tasks.add(row.task, rows.line) is some(line) { fail other_capitals(rows, "task", line) }
+      if clerks.add(row.clerk, rows.line) is some(line) { fail other_spelling(rows, "clerk", line) }
+      if tasks.add(row.task, rows.line) is some(line) { fail other_spelling(rows, "task", line) }
     }
 
     apply(edit office, plans, row) catch refusal {
@@ -270,6 +270,7 @@ fn bad_cell(rows: Sheet, column: Str, expected: Str) -> InvalidLine {
   rows.mistake("{column}: {if is_empty { "is empty, but " } else { "" }}must be {expected}")
 }
 
-fn other_capitals(rows: Sheet, column: Str, first_line: Int) -> InvalidLine {
-  rows.mistake("the {column} differs only in capitals from the one on line {first_line}")
+fn other_spelling(rows: Sheet, column: Str, first_line: Int) -> InvalidLine {
+  difference = "capitals, white space or invisible characters"
+  rows.mistake("the {column} differs only in {difference} from the one on line {first_line}")
 }

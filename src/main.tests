@@ -267,6 +267,8 @@ fn run_on_log(command: Str, lines: [Str]) -> CommandResult {
   run_report(command)
 }
 
+const clash = "differs only in capitals, white space or invisible characters"
+
 test "a clerk that differs only in capitals is refused, with both lines" {
   with_tool(() => {
     expect run_on_log(each("levels", "queue"), [
@@ -277,7 +279,7 @@ test "a clerk that differs only in capitals is refused, with both lines" {
       "finished,A3,Ana,totals,",
       "finished,A4,ana,totals,",
       "audited,A4,,,critical",
-    ]) == refused("log.csv: line 7: the clerk differs only in capitals from the one on line 2")
+    ]) == refused("log.csv: line 7: the clerk {clash} from the one on line 2")
   })
 }
 
@@ -288,7 +290,7 @@ test "a task that differs only in capitals is refused, whoever did the earlier o
       "finished,A2,Ana,totals,",
       "finished,A3,Ana,totals,",
       "finished,B1,Ben, Totals ,",
-    ]) == refused("log.csv: line 5: the task differs only in capitals from the one on line 3")
+    ]) == refused("log.csv: line 5: the task {clash} from the one on line 3")
   })
 }
 
@@ -298,7 +300,7 @@ test "accented letters have capitals too, and a clerk clashes on any task" {
       "finished,A1,Niño,totals,",
       "finished,A2,Ben,totals,",
       "finished,A3,NIÑO,vendors,",
-    ]) == refused("log.csv: line 4: the clerk differs only in capitals from the one on line 2")
+    ]) == refused("log.csv: line 4: the clerk {clash} from the one on line 2")
   })
 }
 
@@ -777,8 +779,6 @@ test "an audit needn't name the clerk of an item that's recalled or withdrawn" {
       == printed(["item,clerk,task,action", "A3,Ana,totals,recheck", "A7,Ana,totals,recheck"])
   })
 }
-
-const clash = "differs only in capitals, white space or invisible characters"
 
 test "a no-break space after Ana doesn't make another clerk, who would take her error" {
   with_tool(() => {

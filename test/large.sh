@@ -34,4 +34,4 @@ code=0
 "$PROGRAM" queue levels.csv log.csv --seed cebu > out 2> err || code=$?
 test "$code" = 1
 test ! -s out
-grep -qF 'line 2000202: the clerk differs only in capitals from the one on line 4' err
+grep -qF 'line 2000202: the clerk differs only in capitals, white space or invisible characters from the one on line 4' err
