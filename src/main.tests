@@ -800,6 +800,17 @@ test "white space and invisible characters don't tell clerks or tasks apart, any
   })
 }
 
+test "a curly ditto mark isn't a clerk or a task" {
+  (column, cells) = each(("clerk", "”,totals"), ("task", "Ana,”"))
+  with_tool(() => {
+    expect run_after_promotion(each("levels", "queue"), [
+      "finished,A3,Ana,totals,",
+      "finished,A4,{cells},",
+      "audited,A4,,,critical",
+    ]) == refused("log.csv: line 7: {column}: must be a name with a letter or a digit")
+  })
+}
+
 test "a wrong command line or a file that can't be read exits with 2" {
   with_tool(() => {
     expect run_command("queue levels.csv log.csv").exit_code == 2
