@@ -100,8 +100,10 @@ type Log { layout: Layout, office: Office, rows: List<Text> = [], items: List<Te
 // No Name has an accented capital.
 fn is_slip(name: Str, other: Str) -> Bool { name != other and name.equals_no_case_ascii(other) }
 
-// Leaves out a line with a slip of capitals, which a good log doesn't have.
+// Leaves out a line with a ditto mark for a name or a slip of capitals, which no good log has.
 fn Log.add_finished(edit self, assignment: Assignment, note: Str) {
+  if assignment.clerk == Name.ditto.value or assignment.task == Name.ditto.value { return }
+
   for row in @office.levels() {
     if is_slip(assignment.clerk, row.assignment.clerk) { return }
     if is_slip(assignment.task, row.assignment.task) { return }
@@ -370,6 +372,55 @@ test "a log is refused at its first clash of spellings, and only for one" (
   }
 
   expect expected is none
+}
+
+table Glyph        | value: Str | is_letter_or_digit: Bool {
+  curly_ditto      | "”"        | false
+  straight_ditto   | `"`        | false
+  cjk_ditto        | "\u{3003}" | false
+  apostrophe       | "'"        | false
+  dash             | "-"        | false
+  arrow            | "↑"        | false
+  emoji            | "👆"       | false
+  fraction         | "½"        | false
+  space            | " "        | false
+  no_break_space   | "\u{a0}"   | false
+  lone_accent      | "\u{303}"  | false
+  invisible_filler | "\u{3164}" | false
+  latin            | "ñ"        | true
+  han              | "李"       | true
+  baybayin         | "ᜀ"        | true
+  digit            | "7"        | true
+  arabic_digit     | "٧"        | true
+}
+
+type Glyphs = List<Glyph> where it.size <= 3
+
+test "a finished line is refused exactly if its clerk or its task has no letter and no digit" (
+  layout: Layout,
+  clerk: Glyphs,
+  task: Glyphs,
+) {
+  row = layout.row(column => match column {
+    :event => "finished"
+    :item | :note => "”"
+    :clerk => clerk.map(glyph => glyph.value).join("")
+    :task => task.map(glyph => glyph.value).join("")
+    :result => ""
+  })
+
+  faulty = [("clerk", clerk), ("task", task)].first_where(
+    ((_, name)) => not name.any(glyph => glyph.is_letter_or_digit)
+  )
+
+  var office = new_office()
+  input.replay(edit office, plans, layout.file([row])) catch invalid {
+    expect faulty is some((column, _)) and invalid.text().starts_with("line 2: {column}: ")
+    expect invalid.reason.ends_with("must be a name with a letter or a digit")
+    return
+  }
+
+  expect faulty is none
 }
 
 // Each step down the ladder takes this much more than the least that it could.
