@@ -68,7 +68,10 @@ None.
   goes for a plan's seed too, though `--seed` keeps its spaces.
 - Capitals are compared letter by letter, by Unicode's simple case folding. So "WEISS" doesn't clash
   with "Weiß", nor "İpek" with "ipek", and an "ñ" that's saved as two characters isn't the usual
-  one. If a line's clerk and task both clash, the refusal names the clerk.
+  one.
+- A name's letters and digits are Unicode's letters and decimal digits, so "½", "①" and "Ⅳ" alone
+  are refused. An invisible character is never a letter, though Unicode counts the Hangul fillers.
+- If a finished line's clerk and task are both wrong, the refusal names the clerk.
 - An audit or a withdrawal that names a clerk or a task has to spell it exactly as its item's
   finished line does.
 - A file's columns may come in any order, and their headings in any case. Other columns and blank

@@ -59,6 +59,9 @@ Capitals are compared letter by letter, so `WEISS` and `Weiß` are two clerks, a
 `ipek`. An `ñ` that's saved as two characters, n and a tilde, isn't the usual `ñ` either. So `Niño`
 saved both ways is two clerks who look alike.
 
+A clerk and a task each need a letter or a digit, of any script, so a curly ditto mark (`”`) is
+refused. **`-do-` is still a clerk,** and so is a mark that Unicode counts as a letter, such as `々`.
+
 | Result | The clean run | The level | Recalls |
 |-|-|-|-|
 | `clean` | grows by one, once no earlier item is in the queue | rises when the run reaches the next level's | nothing |
@@ -209,8 +212,9 @@ expect office.queue().is_empty() and office.status("INV-102") == :withdrawn
 ```
 
 The CSV files belong to the command: src/input.stet reads them, with src/sheet.stet and
-src/spellings.stet, and src/report.stet writes the two reports. The rule on capitals is the log's
-alone. An `Office` compares names exactly, so to it "Ana" and "ana" are two clerks.
+src/spellings.stet, and src/report.stet writes the two reports. The rules on names and spot
+checks are the log's alone. An `Office` compares names exactly, so to it "Ana" and "ana" are two
+clerks.
 
 ## What's proved
 
@@ -286,6 +290,7 @@ you asked for are only tested.
   withdrawals, get the reports they used to.
 - The refusal of a carriage return in a cell, and of an audit or a withdrawal that names the wrong
   clerk or task.
+- The refusal of a clerk or a task with no letter and no digit.
 - That good files are accepted, on drawn logs and levels with their columns in any order.
 - The messages and their line numbers, and the exit codes 1, 2 and 141.
 

@@ -1,4 +1,5 @@
 // Reads the quality lead's two CSV files: the levels and the log.
+import unicode
 import ./draw { Seed }
 import ./ladder { Ladder, Level, Percent }
 import ./office { Assignment, Office, Refusal }
@@ -189,8 +190,8 @@ pub fn replay(edit office: Office, plans: [Plan], log: Str) {
     row = read_log_row(rows, columns)
     if find_mistake(office, row) is some(reason) { fail rows.mistake(reason) }
     if row.event is :finished {
-      if clerks.add(row.clerk, rows.line) is some(line) { fail other_spelling(rows, "clerk", line) }
-      if tasks.add(row.task, rows.line) is some(line) { fail other_spelling(rows, "task", line) }
+      add_name(edit clerks, rows, "clerk", row.clerk)
+      add_name(edit tasks, rows, "task", row.task)
     }
 
     apply(edit office, plans, row) catch refusal {
@@ -220,6 +221,23 @@ fn read_log_row(rows: Sheet, columns: LogColumns) -> LogRow {
     task: rows.cell(columns.task),
     result,
   }
+}
+
+// Refuses a finished line's clerk or task if it looks like a slip, which would split their work.
+fn add_name(edit known: Spellings, rows: Sheet, column: Str, name: Str) {
+  if not name.chars.any(is_letter_or_digit) {
+    fail bad_cell(rows, column, "a name with a letter or a digit")
+  }
+
+  if known.add(name, rows.line) is some(line) {
+    difference = "capitals, white space or invisible characters"
+    fail rows.mistake("the {column} differs only in {difference} from the one on line {line}")
+  }
+}
+
+// Unicode counts the Hangul fillers as letters, but they're invisible.
+fn is_letter_or_digit(char: Char) -> Bool {
+  (unicode.is_letter(char) or unicode.is_digit(char)) and not unicode.is_default_ignorable(char)
 }
 
 fn find_mistake(office: Office, row: LogRow) -> Str? {
@@ -268,9 +286,4 @@ fn apply(edit office: Office, plans: [Plan], row: LogRow) {
 fn bad_cell(rows: Sheet, column: Str, expected: Str) -> InvalidLine {
   is_empty = rows.cell(rows.column(column)) == ""
   rows.mistake("{column}: {if is_empty { "is empty, but " } else { "" }}must be {expected}")
-}
-
-fn other_spelling(rows: Sheet, column: Str, first_line: Int) -> InvalidLine {
-  difference = "capitals, white space or invisible characters"
-  rows.mistake("the {column} differs only in {difference} from the one on line {first_line}")
 }

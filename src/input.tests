@@ -154,8 +154,10 @@ test "an audit's item, clerk and task have to match in case" {
 test "a mistake in the log is reported with its line" {
   expect third_line_problem("finished,a,Ben,totals,")
     == "line 3: this item has already been finished"
-  expect third_line_problem("finished,b,,totals,")
+  expect third_line_problem("finished,,Ana,totals,")
     == "line 3: a finished item needs an id, a clerk and a task"
+  expect third_line_problem("finished,b,,totals,")
+    == "line 3: clerk: is empty, but must be a name with a letter or a digit"
   expect third_line_problem("finished,b,Ana,totals,critical")
     == "line 3: a result goes on an audited line of its own"
   expect third_line_problem("audited,a,,,") == "line 3: an audit needs a result"
