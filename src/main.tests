@@ -811,6 +811,23 @@ test "a curly ditto mark isn't a clerk or a task" {
   })
 }
 
+test "a misspelled seed heading can't keep a leaked seed in use" {
+  rows = ["jan,full,100,0,", "jan,light,10,2,", "feb,full,100,0,mactan", "feb,light,10,2,"]
+  lines =
+    ana_earns_light + ["adopted,feb,,,", "finished,B1,Ana,totals,", "finished,B21,Ana,totals,"]
+  with_tool(() => {
+    write_plans_and_log(["plan,level,percent,clean_run,seed"] + rows, lines)
+    expect run_report("queue") == printed(["item,clerk,task,action", "B1,Ana,totals,check"])
+
+    write_plans_and_log(
+      ["plan,level,percent,clean_run,{each("new seed", "New Seed")}"] + rows,
+      lines,
+    )
+    expect run_report("queue")
+      == refused("levels.csv: line 1: the heading of column 5 must be just seed")
+  })
+}
+
 test "a wrong command line or a file that can't be read exits with 2" {
   with_tool(() => {
     expect run_command("queue levels.csv log.csv").exit_code == 2
