@@ -486,3 +486,63 @@ test "each line of drawn plans reaches its plan, however they're interleaved" (
   lines = rows.map(row => order.map(column => layout.cell(row[column])).join(","))
   expect input.read_plans(lines.join("\n"), "seed") == expected
 }
+
+// What someone may type before or after the word in a heading.
+table Affix      | value: Str {
+  nothing        | ""
+  space          | " "
+  no_break_space | "\u{a0}"
+  plural         | "s"
+  word           | " new "
+  underscore     | "_2"
+}
+
+data SeedHeading { before: Affix, capitals: [Bool; 4], after: Affix }
+
+fn SeedHeading.value(self) -> Text {
+  var word = ""
+  for index, is_capital in @capitals {
+    letter = "seed"[index..index + 1]
+    word.add(if is_capital { letter.upper_ascii() } else { letter })
+  }
+
+  "{@before.value}{word}{@after.value}"
+}
+
+test "a plan's seed is never passed over for the way that its heading is typed" (
+  layout: Layout,
+  heading: SeedHeading,
+  has_plan: Bool,
+  has_seed: Bool,
+) {
+  is_just_seed = [heading.before, heading.after].all(affix => affix is :nothing | :space)
+  var columns: List<(Text, Text)> = [
+    ("level", "full"),
+    ("percent", "100"),
+    ("clean_run", "0"),
+    (heading.value(), "mactan"),
+  ]
+  if has_plan { columns.push(("plan", "feb")) }
+  if has_seed and not is_just_seed { columns.push(("seed", "bohol")) }
+  var rng = random.new(layout.shuffle)
+  rng.shuffle(edit columns)
+
+  header = columns.map(column => layout.cell(column.0)).join(",")
+  row = columns.map(column => layout.cell(column.1)).join(",")
+  parsed = input.read_plans("\n{header}\n{row}", "leaked") catch invalid {
+    expect has_plan and not has_seed and not is_just_seed
+    expect columns.find_where(column => column.1 == "mactan") is some(index)
+      and invalid.text() == "line 2: the heading of column {index + 1} must be just seed"
+    return
+  }
+
+  expected = if not has_plan {
+    "leaked"
+  } else if has_seed and not is_just_seed {
+    "bohol"
+  } else {
+    "mactan"
+  }
+
+  expect parsed[0].seed == expected
+}
