@@ -139,6 +139,10 @@ A plan's seed is on its first row, and its other rows leave it blank or repeat i
 uses `--seed`, and not the seed of the plan before it. So if `--seed` has leaked, give every later
 plan a seed. No report or message shows one.
 
+If the file has a `plan` column and no `seed` column, a heading that contains "seed" in any
+capitals, such as `New Seed`, is refused. **A heading such as `sede` is still ignored,** and its
+plans then use `--seed`.
+
 To change plans, add an `adopted` line to the end of the log, with the plan in the `item` column:
 
     finished,INV-103,Ana,totals,
@@ -168,7 +172,8 @@ out still holds back a run, and a recall reaches across adoptions.
 another plan on the first row. Past items are then sampled afresh, and queued ones can drop out
 unaudited, with no warning. Add a new plan below the old ones instead. If your file has no `plan`
 column yet, add one and give all the present rows the same name. Clear any `seed` column that it
-has, since that's ignored only while there's no `plan` column.
+has, and rename any other heading with that word, since they're ignored only while there's no `plan`
+column.
 
 ## The library
 
@@ -285,7 +290,7 @@ you asked for are only tested.
 
 - The sampling formula, against known answers and on drawn seeds and ids, and how evenly it selects.
 - The values that are read from the levels file, the order of its plans, and the refusal of a blank
-  plan or of another seed on a later row.
+  plan, of another seed on a later row or of a misspelled `seed` heading.
 - That no report or message shows a seed, and that files with no plans, and logs with no
   withdrawals, get the reports they used to.
 - The refusal of a carriage return in a cell, and of an audit or a withdrawal that names the wrong

@@ -38,7 +38,7 @@ pub fn read_plans(text: Str, default_seed: Seed) -> List<Plan> {
   percent_column = rows.column("percent")
   run_column = rows.column("clean_run")
   plan_column = rows.optional_column("plan")
-  seed_column = if plan_column is none { none } else { rows.optional_column("seed") }
+  seed_column = if plan_column is none { none } else { find_seed_column(rows) }
   while rows.next() {
     invariant drafts.values().sum(draft => draft.levels.size) + rows.rows_left().size
       == sheet.rows_of(text).size - 1
@@ -80,6 +80,18 @@ pub fn read_plans(text: Str, default_seed: Seed) -> List<Plan> {
   }
 
   plans
+}
+
+// If a column of seeds were ignored for its heading, its plans would quietly use the default seed.
+fn find_seed_column(rows: Sheet) -> Size? {
+  if rows.optional_column("seed") is some(column) { return column }
+
+  // The message doesn't quote the heading, which may have a seed in it.
+  column = try rows.header.find_where(heading => heading.contains("seed"))
+  fail InvalidLine {
+    line: rows.header_line,
+    reason: "the heading of column {column + 1} must be just seed",
+  }
 }
 
 fn Draft.plan(self, name: Str, default_seed: Seed) -> Plan {
