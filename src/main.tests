@@ -828,6 +828,39 @@ test "a misspelled seed heading can't keep a leaked seed in use" {
   })
 }
 
+test "an audit or a withdrawal may give its id, clerk and task as the queue prints them" {
+  with_tool(() => {
+    expect run_on_log("queue", [
+      "finished,-CN12,Ana,+VAT,",
+      "finished,=A,Ana,+VAT,",
+      "finished,A3,Ana,totals,",
+      each(`audited,"'-CN12","Ana","'+VAT",clean`, "audited,'-CN12,,,clean"),
+      "withdrawn,'=A,,+VAT,",
+    ]) == printed(["item,clerk,task,action", "A3,Ana,totals,check"])
+  })
+}
+
+test "an id means the item that has exactly that id, even if the queue prints another so" {
+  plans = [
+    "plan,level,percent,clean_run,seed,seed changed on",
+    "jan,full,100,0,mactan,4 Jan",
+    "jan,light,10,2,,",
+  ]
+  with_tool(() => {
+    write_plans_and_log(plans, [
+      "finished,-CN12,Ana Cruz,totals,",
+      "finished,'-CN12,李,7,",
+      "finished,A3,Ana Cruz,totals,",
+      "audited,'-CN12,,,clean",
+    ])
+    expect run_report("levels") == printed([
+      "clerk,task,level,percent,clean_run,plan",
+      "Ana Cruz,totals,full,100,0,jan",
+      "李,7,full,100,1,jan",
+    ])
+  })
+}
+
 test "a wrong command line or a file that can't be read exits with 2" {
   with_tool(() => {
     expect run_command("queue levels.csv log.csv").exit_code == 2
