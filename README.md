@@ -27,6 +27,11 @@ action is `check` for a sampled item and `recheck` for a recalled one.
 To open the queue in a spreadsheet, import its `item` column as text. An id is written as it is, and
 a spreadsheet may otherwise turn 000123 into 123, or round a long one.
 
+The queue puts a `'` before what a spreadsheet would run as a formula, so it prints `-CN12` as
+`'-CN12`. An audit or a withdrawal may give its id, clerk and task either way. If an item that's
+already finished has exactly the id on the line, that's the one meant. So **where `-CN12` and
+`'-CN12` are both ids, a copied one can mean the other.**
+
 **The levels** are a CSV file. The first is full checking. Each later one checks a smaller percent
 (above 0, with up to two decimals), and needs more clean audits in a row.
 
@@ -265,11 +270,13 @@ The rest is about the command. Its parts are proved one at a time. **That they a
 office, so that a report reflects every line of the log, is only tested.**
 
 **The log.** If a log is accepted, each line after the header, apart from blank rows, was read as
-exactly one event, in order and from the right columns, and an office accepted that event. Each
-adoption is of a plan that was read, with exactly the name on its line. No two of the log's clerks,
-and no two of its tasks, differ only in capitals (compared letter by letter), white space or
-invisible characters. An unchecked item gets a result only from a line that names its clerk. That a
-good log is accepted is only tested.
+exactly one event, in order and from the right columns, and an office accepted that event. An audit
+or a withdrawal is of the item with exactly the id on its line, or if there's none, with that id
+less its `'` marks. An unchecked item gets a result only from a line that names its clerk, with or
+without such marks. Each adoption is of a plan that was read, with exactly the name on its line. No
+two of the log's clerks, and no two of its tasks, differ only in capitals (compared letter by
+letter), white space or invisible characters. That a good log is accepted is only tested, and so is
+that the marks have to be just those that the queue prints.
 
 **The levels file.** If it's accepted, its plans have exactly as many levels in all as it has lines
 after the header that aren't blank rows. With no `plan` column it's one plan, which uses `--seed`.
@@ -300,8 +307,9 @@ you asked for are only tested.
 - The messages and their line numbers, and the exit codes 1, 2 and 141.
 
 Besides the proofs, the library is compared with a slow, separate model on drawn events. Scripts run
-the built program on a million items, also with fifty adoptions and with half of them withdrawn, on
-one clerk's long history, and with output that can't be written or is cut short.
+the built program on a million items, also with fifty adoptions, with half of them withdrawn and
+with the whole queue copied into the log, on one clerk's long history, and with output that can't be
+written or is cut short.
 
 ## What's checked at run time
 

@@ -1,11 +1,13 @@
 // Reads the quality lead's two CSV files: the levels and the log.
+import csv
 import unicode
 import ./draw { Seed }
 import ./ladder { Ladder, Level, Percent }
 import ./office { Assignment, Office, Refusal }
 import ./plan { Plan }
+import ./report
 import ./sheet { InvalidLine, Sheet }
-import ./spellings { Spellings }
+import ./spellings { Spellings, clash }
 import ./status { Verdict }
 
 type Whole = Decimal(0)  // A spreadsheet may save 2 as 2.0, which isn't an Int's text.
@@ -120,9 +122,19 @@ spec fn event_has(log: Str, index: Int, heading: Str, value: Str) -> Bool {
   0 <= index < rows.size - 1 and sheet.has_cell(rows[0], rows[index + 1], heading, value)
 }
 
-// Whether two names differ, but only in capitals, white space or invisible characters.
-spec fn clash(name: Str, other: Str) -> Bool {
-  name != other and spellings.visible_chars(name) == spellings.visible_chars(other)
+// Whether that event has this value, as it is or with the marks that keep it from being a formula.
+spec fn event_gives(log: Str, index: Int, heading: Str, value: Str) -> Bool {
+  any cell: Text {
+    event_has(log, index, heading, cell) and (cell == value or csv.unescape_formula(cell) == value)
+  }
+}
+
+// Whether that event gives this item's id, and isn't exactly the id of another.
+spec fn event_means(log: Str, index: Int, office: Office, item: Str) -> Bool {
+  any cell: Text {
+    event_has(log, index, "item", cell)
+      and (cell == item or (office.status(cell) is none and csv.unescape_formula(cell) == item))
+  }
 }
 
 // Tells the office of each event in the log. If a line is refused, the ones before it stay applied.
@@ -145,9 +157,9 @@ pub fn replay(edit office: Office, plans: [Plan], log: Str) {
       and event_has(log, events_told(), "result", "")
   }
 
-  claim before Office.audit(_, item, verdict) {
+  claim before Office.audit(current, item, verdict) {
     event_has(log, events_told(), "event", "audited")
-      and event_has(log, events_told(), "item", item)
+      and event_means(log, events_told(), current, item)
       and event_has(log, events_told(), "result", verdict.name)
   }
 
@@ -155,7 +167,7 @@ pub fn replay(edit office: Office, plans: [Plan], log: Str) {
   claim before Office.audit(current, item, _) {
     if current.status(item) == :unchecked {
       current.assignment(item) is some(keyed)
-        and event_has(log, events_told(), "clerk", keyed.clerk)
+        and event_gives(log, events_told(), "clerk", keyed.clerk)
     }
   }
 
@@ -170,9 +182,9 @@ pub fn replay(edit office: Office, plans: [Plan], log: Str) {
       and task != ""
   }
 
-  claim before Office.withdraw(_, item) {
+  claim before Office.withdraw(current, item) {
     event_has(log, events_told(), "event", "withdrawn")
-      and event_has(log, events_told(), "item", item)
+      and event_means(log, events_told(), current, item)
       and event_has(log, events_told(), "result", "")
   }
 
@@ -199,8 +211,11 @@ pub fn replay(edit office: Office, plans: [Plan], log: Str) {
       clerks.has(earlier.clerk) and tasks.has(earlier.task)
     }
 
-    row = read_log_row(rows, columns)
+    written = read_log_row(rows, columns)
+    copied = copied_id(office, written)
+    row = LogRow { ..written, item: if copied is some(id) { id } else { written.item } }
     if find_mistake(office, row) is some(reason) { fail rows.mistake(reason) }
+    prove event_has(log, events_told(), "clerk", row.clerk)
     if row.event is :finished {
       add_name(edit clerks, rows, "clerk", row.clerk)
       add_name(edit tasks, rows, "task", row.task)
@@ -235,6 +250,13 @@ fn read_log_row(rows: Sheet, columns: LogColumns) -> LogRow {
   }
 }
 
+// The id that an audit or a withdrawal means, if it was copied from the queue with a mark added.
+fn copied_id(office: Office, row: LogRow) -> Text? {
+  if row.event is :finished | :adopted or office.status(row.item) is not none { return none }
+
+  report.unmarked(row.item)
+}
+
 // Refuses a finished line's clerk or task if it looks like a slip, which would split their work.
 fn add_name(edit known: Spellings, rows: Sheet, column: Str, name: Str) {
   if not name.chars.any(is_letter_or_digit) {
@@ -262,9 +284,7 @@ fn find_mistake(office: Office, row: LogRow) -> Str? {
       // A mismatch suggests a mistyped id, which would charge an error to the wrong clerk, or take
       // the wrong item out of the queue.
       keyed = try office.assignment(row.item)
-      agrees =
-        (row.clerk == "" or row.clerk == keyed.clerk) and (row.task == "" or row.task == keyed.task)
-      if not agrees {
+      if not agrees(row.clerk, keyed.clerk) or not agrees(row.task, keyed.task) {
         return "this item was finished by another clerk or on another task"
       }
 
@@ -278,6 +298,11 @@ fn find_mistake(office: Office, row: LogRow) -> Str? {
     (:adopted, none) if row.clerk == "" => none
     (:adopted, _) => "an adoption can't have a clerk or a result"
   }
+}
+
+// A clerk or a task may be left out, or given as it was finished or as the queue prints it.
+fn agrees(cell: Str, name: Str) -> Bool {
+  cell == "" or cell == name or report.unmarked(cell) == name
 }
 
 fn apply(edit office: Office, plans: [Plan], row: LogRow) {

@@ -210,6 +210,33 @@ test "a withdrawal that would change nothing is still refused for a mistake" {
     == "line 4: this item was finished by another clerk or on another task"
 }
 
+test "a mark is dropped only if the queue would print it" {
+  start = "finished,-12,Ana,totals,\nfinished,-CN12,Ana,totals,"
+  expect third_line_problem("{start}\naudited,{each("'-12", "'a", "''-CN12")},,,clean")
+    == "line 5: this item hasn't been finished"
+}
+
+test "a finished line and an adoption keep their marks" {
+  office = office_after("{log_header}finished,-A,-Ana,+VAT,\nfinished,'-A,'-Ana,'+VAT,\n")
+  expect office.assignment("'-A") == Assignment { clerk: "'-Ana", task: "'+VAT" }
+  expect third_line_problem("finished,b,Ana,+VAT,\nadopted,feb,,'+VAT,")
+    == "line 4: no item has been finished on this task"
+}
+
+test "a copied id means its item only until another is finished with exactly that id" {
+  start = "finished,-A,Ana,totals,\naudited,'-A,,,clean\nfinished,'-A,Ben,totals,"
+  expect third_line_problem("{start}\naudited,'-A,Ben,,clean") == "none"
+  expect third_line_problem("{start}\nwithdrawn,'-A,Ana,,")
+    == "line 6: this item was finished by another clerk or on another task"
+}
+
+test "a spot check under a marked id has to name its clerk too" {
+  start = "audited,a,,,clean\nfinished,-A,Ana,totals,"
+  expect third_line_problem("{start}\naudited,'-A,Ana,,clean") == "none"
+  expect third_line_problem("{start}\naudited,'-A,,,clean")
+    == "line 5: this item isn't in the queue, and a spot check must name its clerk"
+}
+
 test "a plan's name isn't an item's id" {
   expect third_line_problem("adopted,feb,,,\naudited,feb,,,clean")
     == "line 4: this item hasn't been finished"

@@ -74,6 +74,18 @@ pub fn queue(office: Office) -> Text {
   table.into_text()
 }
 
+// If this cell is how a report prints a value that it marks with a ', returns that value.
+pub fn unmarked(cell: Str) -> Text? {
+  claim if result is some(value) { value == csv.unescape_formula(cell) }
+
+  value = csv.unescape_formula(cell)
+  if value == cell { return none }
+
+  // That also drops marks that no report would add, as in '-12, so print the value to compare.
+  printed = csv.rows(Table([value]).into_text(), ',') catch _ { panic("a report is valid CSV") }
+  if printed[0][0] == cell { value } else { none }
+}
+
 fn percent_text(percent: Percent) -> Text { percent.text().without_trailing_zeros() }
 
 type Table { writer: csv.Writer, rows: ProofOnly<List<List<Text>>> }

@@ -6,9 +6,14 @@ data Spelling { name: Text, line: Int }
 
 // A name's code points with their case folded, and without any that are White_Space or
 // Default_Ignorable_Code_Point. The blank ones are all of the former and a few of the latter.
-pub spec fn visible_chars(name: Str) -> List<Int> {
+spec fn visible_chars(name: Str) -> List<Int> {
   utf8_chars(unicode.folded(name))
     .filter(code => not is_blank_char(code) and not unicode.is_default_ignorable_spec(code))
+}
+
+// Whether two names differ, but only in capitals, white space or invisible characters.
+pub spec fn clash(name: Str, other: Str) -> Bool {
+  name != other and visible_chars(name) == visible_chars(other)
 }
 
 // unicode.name_key would also match names that differ in their letters, like "Weiß" and "Weiss".
@@ -43,6 +48,10 @@ pub fn Spellings.add(edit self, name: Str, line: Int) -> Int? {
   claim if result is none { @has(name) }
   claim every other: Text {
     if (old self).has(other) { @has(other) }
+  }
+
+  claim every other: Text {
+    if result is none and (old self).has(other) { not clash(name, other) }
   }
 
   first = @first.get_or_insert_by(key_of(name), () => Spelling { name, line })
