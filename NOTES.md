@@ -40,7 +40,8 @@ None.
   the order in which the work was done.
 - Nothing is kept between runs. So another `--seed`, an edit to a plan that's been used, or a
   result, an adoption or a withdrawal that's corrected in the log decides afresh which past items
-  were sampled, and queued items can drop out with no warning.
+  were sampled, and queued items can drop out with no warning. An audit with no clerk is then
+  refused if its item has become unchecked.
 - Withdrawing an item that's already audited is accepted and changes nothing, so its result and any
   recall that it caused stand. In the library, an item's status is `withdrawn` only while it has no
   audit.

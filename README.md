@@ -79,7 +79,8 @@ at once.
 
 **In either file,** a cell can't span lines, even in a column that's ignored. So a note of two lines
 is refused, and so is a ditto mark (`"`), which would otherwise swallow the lines after it. To put a
-`"` in a cell, quote the cell and double the mark, as in `"12"" pipe"`.
+`"` in a cell, quote the cell and double the mark, as in `"12"" pipe"`. **A file that's cut short in
+its last cell may be accepted,** so that `light,10,200` is read as `light,10,2`.
 
 **The seed** decides the samples. An item is selected if the first 8 bytes of the SHA-256 of
 `SEED:ITEM`, as a big-endian number modulo 10,000, are below 100 times its level's percent. Choose a
@@ -87,6 +88,10 @@ seed that the clerks can't guess.
 
 Each run replays the whole log, so to change the levels or the seed, adopt a new plan, as below. A
 million items take a few seconds, however late their audits come, and with fifty adoptions too.
+
+An item has one audit, so a wrong result is corrected on its own line. **Correcting a result can
+drop queued items** with no warning, since the later work is then sampled and recalled afresh.
+Compare the queue before and after.
 
 It exits with 1 for a mistake in a file, and names the line; with 2 for a wrong command line or a
 file that it can't read as UTF-8; and with 3 if a report couldn't be written in full. If the reader
