@@ -75,7 +75,8 @@ None.
 - If a finished line's clerk and task are both wrong, the refusal names the clerk.
 - An audit or a withdrawal that names a clerk or a task has to spell it exactly as its item's
   finished line does, or as the queue prints it. Each cell may be either. A `'` that the queue
-  wouldn't add, as in `'-12`, is part of the id or the name.
+  wouldn't add, as in `'-12`, is part of the id or the name. A name is only compared with the item's
+  own, so `'-Ana` names `-Ana` even if another clerk is spelled exactly so.
 - A file's columns may come in any order, and their headings in any case. Other columns and blank
   rows are ignored. A row is blank only if all its cells are, so one with just a note is refused.
 - A cell that holds a line feed or a carriage return is refused at the line where it starts, even in

@@ -40,16 +40,16 @@ already finished has exactly the id on the line, that's the one meant. So **wher
     reduced,25,2
     light,10,5
 
-**The log** is a CSV file with a line for each event, in the order they happened. An audit of an item
-that's queued or withdrawn may leave out the clerk and the task.
+**The log** is a CSV file with a line for each event, in the order they happened. An audit of an
+item that's queued or withdrawn may leave out the clerk and the task.
 
     event,item,clerk,task,result
     finished,INV-101,Ana,totals,
     audited,INV-101,,,clean
 
-**A spot check must name its clerk,** as in `audited,INV-103,Ana,,clean`. That's any audit of an item
-that's unchecked at that line, and without the name it's refused, since its id may be mistyped. An
-older log may need those names added. **A mistyped id can still pass** if it lands on a queued or
+**A spot check must name its clerk,** as in `audited,INV-103,Ana,,clean`. That's any audit of an
+item that's unchecked at that line, and without the name it's refused, since its id may be mistyped.
+An older log may need those names added. **A mistyped id can still pass** if it lands on a queued or
 withdrawn item or on one of the same clerk's, or if it's on a withdrawal.
 
 Spell each clerk and each task the same way throughout. A finished line is refused if its clerk
@@ -89,7 +89,7 @@ seed that the clerks can't guess.
 Each run replays the whole log, so to change the levels or the seed, adopt a new plan, as below. A
 million items take a few seconds, however late their audits come, and with fifty adoptions too.
 
-An item has one audit, so a wrong result is corrected on its own line. **Correcting a result can
+An item has one audit, so a wrong result is corrected by editing its line. **Correcting a result can
 drop queued items** with no warning, since the later work is then sampled and recalled afresh.
 Compare the queue before and after.
 
