@@ -888,3 +888,134 @@ test "a reader that goes away ends the tool with 141" {
     expect process.wait_for_exit(1m) == 141
   })
 }
+
+test "a recall starts after the nearest earlier clean audit, and runs past a later one" {
+  with_tool(() => {
+    expect run_after_promotion("queue", [
+      "finished,A3,Ana,totals,",
+      "finished,A4,Ana,totals,",
+      "audited,A4,Ana,,clean",
+      "finished,A5,Ana,totals,",
+      "finished,A9,Ana,totals,",
+      "finished,B1,Ana,vendors,",
+      "finished,A6,Ana,totals,",
+      "finished,A7,Ana,totals,",
+      "finished,A8,Ana,totals,",
+      "finished,A12,Ana,totals,",
+      "audited,A8,Ana,,clean",
+      "audited,A6,Ana,,critical",
+    ])
+      == printed([
+        "item,clerk,task,action",
+        "A5,Ana,totals,recheck",
+        "A9,Ana,totals,check",
+        "B1,Ana,vendors,check",
+        "A7,Ana,totals,recheck",
+        "A12,Ana,totals,recheck",
+      ])
+  })
+}
+
+test "a minor error costs one level, and a late critical one may cost none" {
+  plans = ["level,percent,clean_run", "full,100.00,0", "reduced,12.50,1", "light,.05,3.0"]
+  with_tool(() => {
+    write_plans_and_log(plans, [
+      "finished,B1,Ben,totals,",
+      "finished,B2,Ben,totals,",
+      "finished,B3,Ben,totals,",
+      "finished,B4,Ben,totals,",
+      "audited,B1,,,clean",
+      "audited,B2,,,clean",
+      "audited,B3,,,clean",
+      "audited,B4,,,minor",
+      "finished,A1,Ana,totals,",
+      "finished,A2,Ana,totals,",
+      "finished,A3,Ana,totals,",
+      "finished,A4,Ana,totals,",
+      "audited,A2,,,clean",
+      "audited,A3,,,clean",
+      "audited,A4,,,clean",
+      "audited,A1,,,critical",
+    ])
+    expect run_report("levels") == printed([
+      "clerk,task,level,percent,clean_run",
+      "Ana,totals,light,0.05,3",
+      "Ben,totals,reduced,12.5,0",
+    ])
+  })
+}
+
+test "both files may be saved by a spreadsheet, with their columns in any order" {
+  lines = [
+    "\u{feff}Result,Task,Clerk,Item,Event",
+    ",totals,Ana,A1,finished",
+    " clean ,,,A1,audited",
+    ",,,,",
+    "",
+    ",totals, Ana ,A2,finished",
+    "clean,,,A2,audited",
+    ",totals,Ana,B1,finished",
+    ",totals,Ana,B21,finished",
+    `,totals,"Uy, Ben",000123,finished`,
+  ]
+  with_tool(() => {
+    write_file("levels.csv", "Seed,Clean_Run,LEVEL,percent\nmactan,0,full,100\n,,,\n,2,light,10\n")
+    write_file("log.csv", "{lines.join("\n")}\n")
+    expect run_report("queue") == printed([
+      "item,clerk,task,action",
+      "B21,Ana,totals,check",
+      `000123,"Uy, Ben",totals,check`,
+    ])
+  })
+}
+
+test "after a critical error in a withdrawn item, its clerk's next item is checked" {
+  with_tool(() => {
+    expect run_after_promotion("queue", [
+      "finished,A3,Ana,totals,",
+      "finished,A4,Ana,totals,",
+      "withdrawn,A4,,,",
+      "audited,A4,,,critical",
+      "finished,A6,Ana,totals,",
+    ]) == printed(["item,clerk,task,action", "A3,Ana,totals,recheck", "A6,Ana,totals,check"])
+  })
+}
+
+test "the one plan of a file with no plan column can't be adopted by its blank name" {
+  with_tool(() => {
+    expect run_on_log("levels", ["finished,A1,Ana,totals,", "adopted,,,,"])
+      == refused("log.csv: line 3: the levels file has no such plan")
+  })
+}
+
+test "a finished line's clerk is refused before its task and its id" {
+  with_tool(() => {
+    expect run_on_log("queue", ["finished,A1,Ana,totals,", "finished,A1,ana,”,"])
+      == refused("log.csv: line 3: the clerk {clash} from the one on line 2")
+  })
+}
+
+test "a second audit that names another clerk is refused for the clerk" {
+  with_tool(() => {
+    expect run_on_log("queue", [
+      "finished,A1,Ana,totals,",
+      "audited,A1,,,clean",
+      "audited,A1,Ben,,minor",
+    ]) == refused("log.csv: line 4: this item was finished by another clerk or on another task")
+  })
+}
+
+test "of two plans that break the rules for levels, the one that starts first is refused" {
+  plans = [
+    "plan,level,percent,clean_run",
+    "jan,full,100,0",
+    "feb,full,100,0",
+    "feb,light,0,2",
+    "jan,light,10,0",
+  ]
+  with_tool(() => {
+    write_plans_and_log(plans, ["finished,A1,Ana,totals,"])
+    expect run_report("levels")
+      == refused("levels.csv: line 5: a level must need a longer clean run than the one before it")
+  })
+}
