@@ -226,8 +226,8 @@ office.withdraw("INV-102")
 expect office.queue().is_empty() and office.status("INV-102") == :withdrawn
 ```
 
-The CSV files belong to the command: src/input.stet reads them, with src/sheet.stet and
-src/spellings.stet, and src/report.stet writes the two reports. The rules on names and spot
+The CSV files belong to the command: src/levels_file.stet and src/log_file.stet read them, and
+src/report.stet writes the two reports. The rules on names and spot
 checks are the log's alone. An `Office` compares names exactly, so to it "Ana" and "ana" are two
 clerks.
 

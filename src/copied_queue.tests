@@ -1,7 +1,7 @@
 // Copies cells from the printed queue into the log, as an auditor would.
 import csv
-import ./input
 import ./ladder { Ladder, Level }
+import ./log_file
 import ./office { Assignment, Office }
 import ./report
 
@@ -42,7 +42,7 @@ fn accepts(edit office: Office, event: Event, cells: [Text]) -> Bool {
     [event.name, if event is :audited { "clean" } else { "" }] + cells,
     ',',
   )
-  input.replay(edit office, [], log) catch _ { return false }
+  log_file.replay(edit office, [], log) catch _ { return false }
   true
 }
 

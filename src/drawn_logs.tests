@@ -1,8 +1,9 @@
 // Writes drawn events to a log in a drawn layout, and checks that reading it has the same effect as
 // telling an office of each event directly. The CSV is written by hand, and not by the csv library.
 import random
-import ./input
 import ./ladder { Ladder, Level, Percent }
+import ./levels_file
+import ./log_file
 import ./office { Assignment, Office }
 import ./plan { Plan }
 import ./status { Verdict }
@@ -199,7 +200,7 @@ fn Log.expect_same_as(self, office: Office) {
 
 fn Log.expect_to_read_back(self) {
   var office = new_office()
-  input.replay(edit office, plans, @layout.file(@rows))
+  log_file.replay(edit office, plans, @layout.file(@rows))
   @expect_same_as(office)
 }
 
@@ -237,7 +238,7 @@ test "a row with one cell filled is refused at its line, and the lines before it
   stray_line = 2 + log.rows.size
 
   var office = new_office()
-  input.replay(edit office, plans, log.layout.file(log.rows + [stray_row])) catch invalid {
+  log_file.replay(edit office, plans, log.layout.file(log.rows + [stray_row])) catch invalid {
     expect invalid.line == stray_line
     log.expect_same_as(office)
     return
@@ -264,7 +265,7 @@ test "an audit with no clerk is refused if its item is unchecked, and only then"
     task = if names_task { log.office.assignment(item)?.task else "" } else { "" }
     row = layout.audited_row(item, Assignment { clerk: "", task }, verdict)
     var office = new_office(), refused_line: Int? = none
-    input.replay(edit office, plans, layout.file(log.rows + [row])) catch invalid {
+    log_file.replay(edit office, plans, layout.file(log.rows + [row])) catch invalid {
       refused_line = invalid.line
       log.expect_same_as(office)
     }
@@ -310,7 +311,7 @@ test "a line break in any cell of any row is refused at the line where the cell 
   }
 
   var office = new_office()
-  input.replay(edit office, plans, text) catch invalid {
+  log_file.replay(edit office, plans, text) catch invalid {
     expect invalid.line == line and invalid.reason.contains("a cell can't span lines")
     return
   }
@@ -366,7 +367,7 @@ test "a log is refused at its first clash of spellings, and only for one" (
   }
 
   var office = new_office()
-  input.replay(edit office, plans, layout.file(rows)) catch invalid {
+  log_file.replay(edit office, plans, layout.file(rows)) catch invalid {
     expect expected == invalid.text()
     return
   }
@@ -414,7 +415,7 @@ test "a finished line is refused exactly if its clerk or its task has no letter 
   )
 
   var office = new_office()
-  input.replay(edit office, plans, layout.file([row])) catch invalid {
+  log_file.replay(edit office, plans, layout.file([row])) catch invalid {
     expect faulty is some((column, _)) and invalid.text().starts_with("line 2: {column}: ")
     expect invalid.reason.ends_with("must be a name with a letter or a digit")
     return
@@ -451,7 +452,7 @@ test "each line of drawn levels reaches the ladder" (layout: Layout, gaps: Gaps)
   }
 
   lines = rows.map(row => order.map(column => layout.cell(row[column])).join(","))
-  expect input.read_plans(lines.join("\n"), "seed")
+  expect levels_file.read_plans(lines.join("\n"), "seed")
     == [Plan { ladder: Ladder(levels), seed: "seed" }]
 }
 
@@ -484,7 +485,7 @@ test "each line of drawn plans reaches its plan, however they're interleaved" (
   }
 
   lines = rows.map(row => order.map(column => layout.cell(row[column])).join(","))
-  expect input.read_plans(lines.join("\n"), "seed") == expected
+  expect levels_file.read_plans(lines.join("\n"), "seed") == expected
 }
 
 // What someone may type before or after the word in a heading.
@@ -529,7 +530,7 @@ test "a plan's seed is never passed over for the way that its heading is typed" 
 
   header = columns.map(column => layout.cell(column.0)).join(",")
   row = columns.map(column => layout.cell(column.1)).join(",")
-  parsed = input.read_plans("\n{header}\n{row}", "leaked") catch invalid {
+  parsed = levels_file.read_plans("\n{header}\n{row}", "leaked") catch invalid {
     expect has_plan and not has_seed and not is_just_seed
     expect columns.find_where(column => column.1 == "mactan") is some(index)
       and invalid.text() == "line 2: the heading of column {index + 1} must be just seed"

@@ -6,7 +6,8 @@ import cli
 import io
 import system
 import ./draw { Seed }
-import ./input
+import ./levels_file
+import ./log_file
 import ./office { Office }
 import ./report
 import ./sheet { InvalidLine }
@@ -33,28 +34,31 @@ spec fn was_read(file: cli.File, contents: Str) -> Bool {
 
 fn load(inputs: Inputs) -> Office {
   // The office gets the seed and the two files that the command line names.
-  claim before input.read_plans(text, seed) {
+  claim before levels_file.read_plans(text, seed) {
     was_read(inputs.levels, text) and seed == inputs.seed
   }
 
   claim before Office.starting_with(plan) {
-    any input.read_plans(_, _) returned parsed { parsed.first() == plan }
+    any levels_file.read_plans(_, _) returned parsed { parsed.first() == plan }
   }
 
-  claim before input.replay(_, plans, log) {
-    was_read(inputs.log, log) and any input.read_plans(_, _) returned parsed { parsed == plans }
+  claim before log_file.replay(_, plans, log) {
+    was_read(inputs.log, log)
+      and any levels_file.read_plans(_, _) returned parsed { parsed == plans }
   }
 
-  claim if succeeds { input.replay.calls.size == 1 and input.replay never failed }
+  claim if succeeds {
+    log_file.replay.calls.size == 1 and log_file.replay never failed
+  }
 
   levels = io.read_text(inputs.levels.path())
-  plans = input.read_plans(levels, inputs.seed) catch problem {
+  plans = levels_file.read_plans(levels, inputs.seed) catch problem {
     fail InvalidFile { path: "{inputs.levels.path()}", problem }
   }
 
   log = io.read_text(inputs.log.path())
   var office = Office.starting_with(plans[0])
-  input.replay(edit office, plans, log) catch problem {
+  log_file.replay(edit office, plans, log) catch problem {
     fail InvalidFile { path: "{inputs.log.path()}", problem }
   }
 

@@ -126,6 +126,12 @@ pub fn Sheet.cell(self, column: Size) -> Str {
 
 pub fn Sheet.mistake(self, reason: Str) -> InvalidLine { InvalidLine { line: @line, reason } }
 
+// The mistake of a cell, in the current row and under this heading, that isn't what's expected.
+pub fn Sheet.bad_cell(self, heading: Str, expected: Str) -> InvalidLine {
+  is_empty = @cell(@column(heading)) == ""
+  @mistake("{heading}: {if is_empty { "is empty, but " } else { "" }}must be {expected}")
+}
+
 // A spreadsheet saves a cleared row as a line of commas.
 fn Sheet.next_filled_row(edit self) -> Bool {
   claim @header == old @header
