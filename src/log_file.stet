@@ -1,11 +1,10 @@
 // Reads the quality lead's log, and tells an office of each event in it.
 import csv
-import unicode
+import ./names { Names, clash }
 import ./office { Assignment, Office, Refusal }
 import ./plan { Plan }
 import ./report
 import ./sheet { Sheet }
-import ./spellings { Spellings, clash }
 import ./status { Verdict }
 
 type Event = finished | audited | adopted | withdrawn
@@ -100,7 +99,7 @@ pub fn replay(edit office: Office, plans: [Plan], log: Str) {
     }
   }
 
-  var rows = Sheet(log), clerks = Spellings(), tasks = Spellings()
+  var rows = Sheet(log), names = Names()
   columns = LogColumns {
     event: rows.column("event"),
     item: rows.column("item"),
@@ -112,9 +111,7 @@ pub fn replay(edit office: Office, plans: [Plan], log: Str) {
   while rows.next() {
     invariant events_told() < sheet.rows_of(log).size
     invariant rows.rows_left() == sheet.rows_of(log)[events_told() + 1..]
-    invariant every Office.finish(_, _, earlier) returned _ {
-      clerks.has(earlier.clerk) and tasks.has(earlier.task)
-    }
+    invariant every Office.finish(_, _, earlier) returned _ { names.has(earlier) }
 
     written = read_log_row(rows, columns)
     copied = copied_id(office, written)
@@ -122,8 +119,7 @@ pub fn replay(edit office: Office, plans: [Plan], log: Str) {
     if find_mistake(office, row) is some(reason) { fail rows.mistake(reason) }
     prove event_has(log, events_told(), "clerk", row.clerk)
     if row.event is :finished {
-      add_name(edit clerks, rows, "clerk", row.clerk)
-      add_name(edit tasks, rows, "task", row.task)
+      names.add(rows, Assignment { clerk: row.clerk, task: row.task })
     }
 
     apply(edit office, plans, row) catch refusal {
@@ -159,23 +155,6 @@ fn copied_id(office: Office, row: LogRow) -> Text? {
   if row.event is :finished | :adopted or office.status(row.item) is not none { return none }
 
   report.unmarked(row.item)
-}
-
-// Refuses a finished line's clerk or task if it looks like a slip, which would split their work.
-fn add_name(edit known: Spellings, rows: Sheet, column: Str, name: Str) {
-  if not name.chars.any(is_letter_or_digit) {
-    fail rows.bad_cell(column, "a name with a letter or a digit")
-  }
-
-  if known.add(name, rows.line) is some(line) {
-    difference = "capitals, white space or invisible characters"
-    fail rows.mistake("the {column} differs only in {difference} from the one on line {line}")
-  }
-}
-
-// Unicode counts the Hangul fillers as letters, but they're invisible.
-fn is_letter_or_digit(char: Char) -> Bool {
-  (unicode.is_letter(char) or unicode.is_digit(char)) and not unicode.is_default_ignorable(char)
 }
 
 fn find_mistake(office: Office, row: LogRow) -> Str? {
