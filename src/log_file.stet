@@ -9,9 +9,8 @@ import ./status { Verdict }
 
 type Event = finished | audited | adopted | withdrawn
 
-data LogColumns { event: Size, item: Size, clerk: Size, task: Size, result: Size }
-data LogRow { event: Event, item: Str, clerk: Str, task: Str, result: Verdict? }
-data UnknownPlan {}
+data Columns { event: Size, item: Size, clerk: Size, task: Size, result: Size }
+data Row { event: Event, item: Str, clerk: Str, task: Str, result: Verdict? }
 
 spec fn events_told() -> Int {
   Office.finish.calls.size
@@ -41,7 +40,8 @@ spec fn event_means(log: Str, index: Int, office: Office, item: Str) -> Bool {
   }
 }
 
-// Tells the office of each event in the log. If a line is refused, the ones before it stay applied.
+// Tells the office of each event in the log. It fails with an InvalidLine at the first line that's
+// refused, and the ones before it stay applied.
 pub fn replay(edit office: Office, plans: [Plan], log: Str) {
   // No line is lost: the office accepts an event for each one after the header that isn't blank.
   claim if succeeds { events_told() == sheet.rows_of(log).size - 1 }
@@ -100,48 +100,52 @@ pub fn replay(edit office: Office, plans: [Plan], log: Str) {
   }
 
   var rows = Sheet(log), names = Names()
-  columns = LogColumns {
+  columns = find_columns(rows)
+  while rows.next() {
+    invariant events_told() < sheet.rows_of(log).size
+    invariant rows.rows_left() == sheet.rows_of(log)[events_told() + 1..]
+    invariant every Office.finish(_, _, earlier) returned _ { names.has(earlier) }
+
+    row = read_row(rows, columns)
+
+    // The claim on spot checks says that some cell names the clerk. This shows the prover which.
+    prove event_has(log, events_told(), "clerk", row.clerk)
+
+    {
+      match row.event {
+        :finished => finish(edit office, edit names, rows, row)
+        :audited => audit(edit office, rows, row)
+        :adopted => adopt(edit office, plans, rows, row)
+        :withdrawn => withdraw(edit office, rows, row)
+      }
+    } catch Refusal(refusal) {
+      fail rows.mistake(refusal.message)
+    }
+  }
+}
+
+fn find_columns(rows: Sheet) -> Columns {
+  Columns {
     event: rows.column("event"),
     item: rows.column("item"),
     clerk: rows.column("clerk"),
     task: rows.column("task"),
     result: rows.column("result"),
   }
-
-  while rows.next() {
-    invariant events_told() < sheet.rows_of(log).size
-    invariant rows.rows_left() == sheet.rows_of(log)[events_told() + 1..]
-    invariant every Office.finish(_, _, earlier) returned _ { names.has(earlier) }
-
-    written = read_log_row(rows, columns)
-    copied = copied_id(office, written)
-    row = LogRow { ..written, item: if copied is some(id) { id } else { written.item } }
-    if find_mistake(office, row) is some(reason) { fail rows.mistake(reason) }
-    prove event_has(log, events_told(), "clerk", row.clerk)
-    if row.event is :finished {
-      names.add(rows, Assignment { clerk: row.clerk, task: row.task })
-    }
-
-    apply(edit office, plans, row) catch refusal {
-      fail rows.mistake(match refusal {
-        Refusal(reason) => reason.message
-        UnknownPlan(_) => "the levels file has no such plan"
-      })
-    }
-  }
 }
 
-fn read_log_row(rows: Sheet, columns: LogColumns) -> LogRow {
+fn read_row(rows: Sheet, columns: Columns) -> Row {
   event = Event.from_name(rows.cell(columns.event)) else fail rows.bad_cell(
     "event",
     "one of the allowed values (finished, audited, adopted, withdrawn)",
   )
+
   result = Verdict.from_name(rows.cell(columns.result))
   if result is none and rows.cell(columns.result) != "" {
     fail rows.bad_cell("result", "one of the allowed values (clean, minor, critical)")
   }
 
-  LogRow {
+  Row {
     event,
     item: rows.cell(columns.item),
     clerk: rows.cell(columns.clerk),
@@ -150,55 +154,65 @@ fn read_log_row(rows: Sheet, columns: LogColumns) -> LogRow {
   }
 }
 
-// The id that an audit or a withdrawal means, if it was copied from the queue with a mark added.
-fn copied_id(office: Office, row: LogRow) -> Text? {
-  if row.event is :finished | :adopted or office.status(row.item) is not none { return none }
+fn finish(edit office: Office, edit names: Names, rows: Sheet, row: Row) {
+  if row.result is not none {
+    fail rows.mistake("a result goes on an audited line of its own")
+  }
 
-  report.unmarked(row.item)
+  assignment = Assignment { clerk: row.clerk, task: row.task }
+  names.add(rows, assignment)
+  office.finish(row.item, assignment)
 }
 
-fn find_mistake(office: Office, row: LogRow) -> Str? {
-  match (row.event, row.result) {
-    (:finished, none) => none
-    (:finished, some(_)) => "a result goes on an audited line of its own"
-    (:audited, none) => "an audit needs a result"
-    (:withdrawn, some(_)) => "a withdrawal can't have a result"
-    (:audited, some(_)) | (:withdrawn, none) => {
-      // A mismatch suggests a mistyped id, which would charge an error to the wrong clerk, or take
-      // the wrong item out of the queue.
-      keyed = try office.assignment(row.item)
-      if not agrees(row.clerk, keyed.clerk) or not agrees(row.task, keyed.task) {
-        return "this item was finished by another clerk or on another task"
-      }
+fn audit(edit office: Office, rows: Sheet, row: Row) {
+  verdict = row.result else fail rows.mistake("an audit needs a result")
+  copied = copied_id(office, row.item)
+  item: Str = copied else row.item
+  check_assignment(office, item, rows, row)
 
-      // Most mistyped ids land on an unchecked item, where a clean result would stop a recall.
-      if row.event is :audited and row.clerk == "" and office.status(row.item) == :unchecked {
-        return "this item isn't in the queue, and a spot check must name its clerk"
-      }
+  // Most mistyped ids land on an unchecked item, where a clean result would stop a recall.
+  if row.clerk == "" and office.status(item) == :unchecked {
+    fail rows.mistake("this item isn't in the queue, and a spot check must name its clerk")
+  }
 
-      none
-    }
-    (:adopted, none) if row.clerk == "" => none
-    (:adopted, _) => "an adoption can't have a clerk or a result"
+  office.audit(item, verdict)
+}
+
+fn adopt(edit office: Office, plans: [Plan], rows: Sheet, row: Row) {
+  if row.clerk != "" or row.result is not none {
+    fail rows.mistake("an adoption can't have a clerk or a result")
+  }
+
+  // The one plan of a file with no plan column has no name to adopt it by.
+  plan = plans.first_where(plan => plan.name == row.item and plan.name != "")
+    else fail rows.mistake("the levels file has no such plan")
+  office.adopt(plan, if row.task == "" { none } else { row.task })
+}
+
+fn withdraw(edit office: Office, rows: Sheet, row: Row) {
+  if row.result is not none { fail rows.mistake("a withdrawal can't have a result") }
+
+  copied = copied_id(office, row.item)
+  item: Str = copied else row.item
+  check_assignment(office, item, rows, row)
+  office.withdraw(item)
+}
+
+// The id that an audit or a withdrawal means, if it was copied from the queue with a mark added.
+fn copied_id(office: Office, cell: Str) -> Text? {
+  if office.status(cell) is none { report.unmarked(cell) } else { none }
+}
+
+// Refuses a row that names another clerk or task than the item's own. That suggests a mistyped id,
+// which would charge an error to the wrong clerk, or take the wrong item out of the queue.
+fn check_assignment(office: Office, item: Str, rows: Sheet, row: Row) {
+  keyed = office.assignment(item) else return
+  if not agrees(row.clerk, keyed.clerk) or not agrees(row.task, keyed.task) {
+    fail rows.mistake("this item was finished by another clerk or on another task")
   }
 }
 
 // A clerk or a task may be left out, or given as it was finished or as the queue prints it.
 fn agrees(cell: Str, name: Str) -> Bool {
   cell == "" or cell == name or report.unmarked(cell) == name
-}
-
-fn apply(edit office: Office, plans: [Plan], row: LogRow) {
-  if row.event is :adopted {
-    // The one plan of a file with no plan column has no name to adopt it by.
-    plan = plans.first_where(plan => plan.name == row.item and plan.name != "")
-      else fail UnknownPlan {}
-    office.adopt(plan, if row.task == "" { none } else { row.task })
-  } else if row.event is :withdrawn {
-    office.withdraw(row.item)
-  } else if row.result is some(verdict) {
-    office.audit(row.item, verdict)
-  } else {
-    office.finish(row.item, Assignment { clerk: row.clerk, task: row.task })
-  }
 }

@@ -16,6 +16,15 @@ pub spec fn Names.has(self, assignment: Assignment) -> Bool {
 
 // Adds the clerk and the task of the sheet's current row, or refuses that row.
 pub fn Names.add(edit self, rows: Sheet, assignment: Assignment) {
+  claim if succeeds { @has(assignment) }
+  claim every earlier: Assignment {
+    if succeeds and (old self).has(earlier) {
+      @has(earlier)
+        and not clash(assignment.clerk, earlier.clerk)
+        and not clash(assignment.task, earlier.task)
+    }
+  }
+
   add_name(edit @clerks, rows, "clerk", assignment.clerk)
   add_name(edit @tasks, rows, "task", assignment.task)
 }
