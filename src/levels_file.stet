@@ -6,6 +6,14 @@ import ./sheet { InvalidLine, Sheet }
 
 type Whole = Decimal(0)  // A spreadsheet may save 2 as 2.0, which isn't an Int's text.
 
+data Columns { level: Size, percent: Size, clean_run: Size, plan: PlanColumns? }
+
+// Only a file with a plan column can give seeds.
+data PlanColumns { name: Size, seed: Size? }
+
+// What a row says of the plan that it belongs to.
+data PlanCells { name: Str = "", seed: Str = "" }
+
 // The rows of one plan. `seed` is the first one's, and may be blank.
 data Draft { seed: Text, levels: List<Level> = [], lines: List<Int> = [] }
 
@@ -24,53 +32,28 @@ pub fn read_plans(text: Str, default_seed: Seed) -> List<Plan> {
     result.size == 1 and result[0].name == "" and result[0].seed == default_seed
   }
 
-  var rows = Sheet(text), drafts = Map<Text, Draft>()
-  name_column = rows.column("level")
-  percent_column = rows.column("percent")
-  run_column = rows.column("clean_run")
-  plan_column = rows.optional_column("plan")
-  seed_column = if plan_column is none { none } else { find_seed_column(rows) }
-  while rows.next() {
-    invariant drafts.values().sum(draft => draft.levels.size) + rows.rows_left().size
-      == sheet.rows_of(text).size - 1
-    invariant if plan_column is none {
-      drafts.size <= 1 and every name, draft in drafts { name == "" and draft.seed == "" }
-    }
-
-    plan = if plan_column is some(column) { rows.cell(column) } else { "" }
-    if plan_column is not none and plan.is_blank() { fail rows.mistake("a level needs a plan") }
-
-    seed = if seed_column is some(column) { rows.cell(column) } else { "" }
-    edit draft = drafts.get_or_insert_by(plan, () => Draft { seed })
-    if not seed.is_blank() and seed != draft.seed {
-      fail rows.bad_cell("seed", "blank, or the same as on the plan's first row")
-    }
-
-    percent = read_number<Percent>(rows.cell(percent_column))
-      else fail rows.bad_cell("percent", "a number with at most 2 decimal places")
-    clean_run = read_number<Whole>(rows.cell(run_column))?.units
-      else fail rows.bad_cell("clean_run", "a whole number")
-    draft.levels.push(Level { name: rows.cell(name_column), percent, clean_run })
-    draft.lines.push(rows.line)
-  }
-
+  var rows = Sheet(text)
+  columns = find_columns(rows)
+  drafts = read_drafts(edit rows, columns)
   if drafts.is_empty() {
     fail InvalidLine { line: rows.header_line, reason: "no level follows the header" }
   }
 
-  var plans = List<Plan>()
-  for index in 0..drafts.size {
-    invariant plans.size == index
-    invariant plans.sum(plan => plan.ladder.levels.size)
-      == drafts.values()[..index].sum(draft => draft.levels.size)
-    invariant if plan_column is none {
-      every plan in plans { plan.name == "" and plan.seed == default_seed }
-    }
+  build_plans(drafts, default_seed)
+}
 
-    plans.push(drafts.value_at(index).plan(drafts.key_at(index), default_seed))
+fn find_columns(rows: Sheet) -> Columns {
+  Columns {
+    level: rows.column("level"),
+    percent: rows.column("percent"),
+    clean_run: rows.column("clean_run"),
+    plan: find_plan_columns(rows),
   }
+}
 
-  plans
+fn find_plan_columns(rows: Sheet) -> PlanColumns? {
+  name = try rows.optional_column("plan")
+  PlanColumns { name, seed: find_seed_column(rows) }
 }
 
 // If a column of seeds were ignored for its heading, its plans would quietly use the default seed.
@@ -85,15 +68,73 @@ fn find_seed_column(rows: Sheet) -> Size? {
   }
 }
 
+// Whether there's no more than one draft, with neither a name nor a seed.
+spec fn are_unnamed(drafts: Map<Text, Draft>) -> Bool {
+  drafts.size <= 1 and every name, draft in drafts { name == "" and draft.seed == "" }
+}
+
+// Groups the rows by the names of their plans.
+fn read_drafts(edit rows: Sheet, columns: Columns) -> Map<Text, Draft> {
+  var drafts = Map<Text, Draft>()
+  while rows.next() {
+    invariant drafts.values().sum(draft => draft.levels.size) + rows.rows_left().size
+      == (old rows).rows_left().size
+    invariant if columns.plan is none { are_unnamed(drafts) }
+
+    plan = read_plan_cells(rows, columns)
+    edit draft = drafts.get_or_insert_by(plan.name, () => Draft { seed: plan.seed })
+    if not plan.seed.is_blank() and plan.seed != draft.seed {
+      fail rows.bad_cell("seed", "blank, or the same as on the plan's first row")
+    }
+
+    draft.levels.push(read_level(rows, columns))
+    draft.lines.push(rows.line)
+  }
+
+  drafts
+}
+
+fn read_plan_cells(rows: Sheet, columns: Columns) -> PlanCells {
+  plan = columns.plan else return PlanCells {}
+  name = rows.cell(plan.name)
+  if name.is_blank() { fail rows.mistake("a level needs a plan") }
+
+  PlanCells { name, seed: if plan.seed is some(column) { rows.cell(column) } else { "" } }
+}
+
+fn read_level(rows: Sheet, columns: Columns) -> Level {
+  percent = read_number<Percent>(rows.cell(columns.percent))
+    else fail rows.bad_cell("percent", "a number with at most 2 decimal places")
+  clean_run = read_number<Whole>(rows.cell(columns.clean_run))?.units
+    else fail rows.bad_cell("clean_run", "a whole number")
+  Level { name: rows.cell(columns.level), percent, clean_run }
+}
+
+// `read` alone would also take an exponent, as in 1e1.
+fn read_number<D: Decimal>(cell: Str) -> D? {
+  if cell.has('e') or cell.has('E') { none } else { D.read(cell) }
+}
+
+fn build_plans(drafts: Map<Text, Draft>, default_seed: Seed) -> List<Plan> {
+  var plans = List<Plan>()
+  for index in 0..drafts.size {
+    invariant plans.size == index
+    invariant plans.sum(plan => plan.ladder.levels.size)
+      == drafts.values()[..index].sum(draft => draft.levels.size)
+    invariant if are_unnamed(drafts) {
+      every plan in plans { plan.name == "" and plan.seed == default_seed }
+    }
+
+    plans.push(drafts.value_at(index).plan(drafts.key_at(index), default_seed))
+  }
+
+  plans
+}
+
 fn Draft.plan(self, name: Str, default_seed: Seed) -> Plan {
   ladder = Ladder(@levels) catch invalid {
     fail InvalidLine { line: @lines[invalid.index], reason: invalid.flaw.message }
   }
 
   Plan { name, ladder, seed: if @seed.is_blank() { default_seed } else { @seed } }
-}
-
-// `read` alone would also take an exponent, as in 1e1.
-fn read_number<D: Decimal>(cell: Str) -> D? {
-  if cell.has('e') or cell.has('E') { none } else { D.read(cell) }
 }
