@@ -17,8 +17,7 @@ data PlanCells { name: Str = "", seed: Str = "" }
 // The rows of one plan. `seed` is the first one's, and may be blank.
 data Draft { seed: Text, levels: List<Level> = [], lines: List<Int> = [] }
 
-// The plans come in the order of their first rows. A file with no plan column has one, with no
-// name.
+// The plans come in the order of their first rows.
 pub fn read_plans(text: Str, default_seed: Seed) -> List<Plan> {
   claim if succeeds { result.size > 0 }
 

@@ -183,8 +183,7 @@ fn adopt(edit office: Office, plans: [Plan], rows: Sheet, row: Row) {
     fail rows.mistake("an adoption can't have a clerk or a result")
   }
 
-  // The one plan of a file with no plan column has no name to adopt it by.
-  plan = plans.first_where(plan => plan.name == row.item and plan.name != "")
+  plan = plans.first_where(plan => plan.has_name() and plan.name == row.item)
     else fail rows.mistake("the levels file has no such plan")
   office.adopt(plan, if row.task == "" { none } else { row.task })
 }

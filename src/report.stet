@@ -39,22 +39,21 @@ spec fn queue_table(entries: [QueueEntry]) -> List<List<Text>> {
 pub fn levels(office: Office) -> Text {
   claim shows(result, levels_table(office, office.levels()))
 
-  // Plans have names exactly when the levels file has a plan column.
-  shows_plan = office.general_plan.name != ""
+  shows_plan = office.general_plan.has_name()
   var table = Table(if shows_plan { levels_header + ["plan"] } else { levels_header })
+  var cells = List<Text>()  // reused, to save an allocation for each row
   rows = office.levels()
   for index, row in rows {
     invariant table.rows == levels_table(office, rows[..index])
 
-    cells = [
-      row.assignment.clerk,
-      row.assignment.task,
-      row.level.name,
-      percent_text(row.level.percent),
-      "{row.clean_run}",
-      office.plan_for(row.assignment.task).name,
-    ]
-    table.add_row(if shows_plan { cells[..] } else { cells[..levels_header.size] })
+    cells.clear()
+    cells.push(row.assignment.clerk)
+    cells.push(row.assignment.task)
+    cells.push(row.level.name)
+    cells.push(percent_text(row.level.percent))
+    cells.push("{row.clean_run}")
+    if shows_plan { cells.push(office.plan_for(row.assignment.task).name) }
+    table.add_row(cells)
   }
 
   table.into_text()
