@@ -1,4 +1,5 @@
-// These tests run the real main on a simulated machine.
+// These tests run the real main on a simulated machine. The helpers that several groups share come
+// first, and then the tests, in a group for each rule.
 import sha256
 import shlex
 import server/scenarios { CommandResult, run_command, start_command }
@@ -62,6 +63,11 @@ fn log_after_promotion(lines: [Str]) -> Text {
   log_of(promotion + lines)
 }
 
+// A log with a note column, in which these lines follow Ana's promotion.
+fn noted_log_of(lines: [Str]) -> Text {
+  with_column(log_after_promotion([]), ["note", "", "", "", ""]) + file_of(lines)
+}
+
 // With the seed "cebu", "reduced" selects the item e, and passes over b and c.
 const short_log = """
   event,item,clerk,task,result
@@ -74,15 +80,7 @@ const short_log = """
 
   """
 
-// Promotes Ana, has her finish the items 1 to 40, and lists those in the queue.
-fn sampled_with(seed: Str, levels: Str = reduced_after_one) -> Text {
-  var log = log_of(["finished,a,Ana,totals,", "audited,a,,,clean"])
-  for item in 1..=40 { log.add("finished,{item},Ana,totals,\n") }
-
-  outcome = run_report("queue", levels, log, shlex.join(["--seed={seed}"]))
-  expect outcome.exit_code == 0
-  outcome.stdout.lines()[1..].map(line => line.trim_suffix(",Ana,totals,check")).join(" ")
-}
+// ---- The README's examples ----
 
 const example_levels: [u8] = embed "../example/levels.csv"
 const example_log: [u8] = embed "../example/log.csv"
@@ -102,6 +100,15 @@ test "the README's example prints what the README shows" {
   ])
 }
 
+const example_withdrawal: [u8] = embed "../example/withdrawal.csv"
+
+test "the README's withdrawal prints what the README shows" {
+  expect run_report("levels", example_levels, example_withdrawal)
+    == printed(["clerk,task,level,percent,clean_run", "Ana,totals,reduced,25,2"])
+  expect run_report("queue", example_levels, example_withdrawal)
+    == printed(["item,clerk,task,action", "INV-106,Ana,totals,check"])
+}
+
 const example_plans: [u8] = embed "../example/plans.csv"
 const example_change: [u8] = embed "../example/change.csv"
 
@@ -118,14 +125,7 @@ test "the README's change of plan prints what the README shows" {
   ])
 }
 
-const example_withdrawal: [u8] = embed "../example/withdrawal.csv"
-
-test "the README's withdrawal prints what the README shows" {
-  expect run_report("levels", example_levels, example_withdrawal)
-    == printed(["clerk,task,level,percent,clean_run", "Ana,totals,reduced,25,2"])
-  expect run_report("queue", example_levels, example_withdrawal)
-    == printed(["item,clerk,task,action", "INV-106,Ana,totals,check"])
-}
+// ---- Results and recalls ----
 
 test "the levels and the queue, before and after a late critical error" {
   expect run_report("levels", reduced_after_one, short_log) == printed([
@@ -148,6 +148,70 @@ test "the levels and the queue, before and after a late critical error" {
     `d,"Uy, Ben",totals,check`,
     "c,Ana,totals,recheck",
   ])
+}
+
+test "a minor error costs one level, and a late critical one may cost none" {
+  levels = file_of(["level,percent,clean_run", "full,100.00,0", "reduced,12.50,1", "light,.05,3.0"])
+  log = log_of([
+    "finished,B1,Ben,totals,",
+    "finished,B2,Ben,totals,",
+    "finished,B3,Ben,totals,",
+    "finished,B4,Ben,totals,",
+    "audited,B1,,,clean",
+    "audited,B2,,,clean",
+    "audited,B3,,,clean",
+    "audited,B4,,,minor",
+    "finished,A1,Ana,totals,",
+    "finished,A2,Ana,totals,",
+    "finished,A3,Ana,totals,",
+    "finished,A4,Ana,totals,",
+    "audited,A2,,,clean",
+    "audited,A3,,,clean",
+    "audited,A4,,,clean",
+    "audited,A1,,,critical",
+  ])
+  expect run_report("levels", levels, log) == printed([
+    "clerk,task,level,percent,clean_run",
+    "Ana,totals,light,0.05,3",
+    "Ben,totals,reduced,12.5,0",
+  ])
+}
+
+test "a recall starts after the nearest earlier clean audit, and runs past a later one" {
+  log = log_after_promotion([
+    "finished,A3,Ana,totals,",
+    "finished,A4,Ana,totals,",
+    "audited,A4,Ana,,clean",
+    "finished,A5,Ana,totals,",
+    "finished,A9,Ana,totals,",
+    "finished,B1,Ana,vendors,",
+    "finished,A6,Ana,totals,",
+    "finished,A7,Ana,totals,",
+    "finished,A8,Ana,totals,",
+    "finished,A12,Ana,totals,",
+    "audited,A8,Ana,,clean",
+    "audited,A6,Ana,,critical",
+  ])
+  expect run_report("queue", light_after_two, log) == printed([
+    "item,clerk,task,action",
+    "A5,Ana,totals,recheck",
+    "A9,Ana,totals,check",
+    "B1,Ana,vendors,check",
+    "A7,Ana,totals,recheck",
+    "A12,Ana,totals,recheck",
+  ])
+}
+
+// ---- The seed ----
+
+// Promotes Ana, has her finish the items 1 to 40, and lists those in the queue.
+fn sampled_with(seed: Str, levels: Str = reduced_after_one) -> Text {
+  var log = log_of(["finished,a,Ana,totals,", "audited,a,,,clean"])
+  for item in 1..=40 { log.add("finished,{item},Ana,totals,\n") }
+
+  outcome = run_report("queue", levels, log, shlex.join(["--seed={seed}"]))
+  expect outcome.exit_code == 0
+  outcome.stdout.lines()[1..].map(line => line.trim_suffix(",Ana,totals,check")).join(" ")
 }
 
 // These were worked out with another implementation of SHA-256.
@@ -188,109 +252,205 @@ test "the seed also decides the levels, since a sampled item holds back a run" {
     == printed(["clerk,task,level,percent,clean_run", "Ana,totals,reduced,12.5,1"])
 }
 
-test "an id can't run as a spreadsheet formula" {
-  expect run_report("queue", reduced_after_one, log_of(["finished,=1+1,Ana,totals,"]))
-    == printed(["item,clerk,task,action", `"'=1+1","Ana","totals","check"`])
-}
+// ---- Spot checks ----
 
-test "a mistake in a file exits with 1, and nothing is printed" {
-  log = "{short_log}audited,z,,,critical\n"
-  expect run_report("queue", reduced_after_one, log)
-    == refused("log.csv: line 8: this item hasn't been finished")
-  expect run_report("levels", "{reduced_after_one}never,0,9\n", log)
-    == refused("levels.csv: line 4: a level must check more than 0 percent")
-}
+const spot_check_rule = "this item isn't in the queue, and a spot check must name its clerk"
 
-const one_line_rule = `a cell can't span lines, and a stray " may be the cause`
-
-// A log with a note column, in which these lines follow Ana's promotion.
-fn noted_log_of(lines: [Str]) -> Text {
-  with_column(log_after_promotion([]), ["note", "", "", "", ""]) + file_of(lines)
-}
-
-// The last three lines are A4, a critical audit of A3, and A5, with these notes.
-fn log_with_notes(on_a4: Str, on_audit: Str, on_a5: Str) -> Text {
-  noted_log_of([
-    "finished,A3,Ana,totals,,rush job",
-    "finished,A4,Ana,totals,,{on_a4}",
-    "audited,A3,Ana,,critical,{on_audit}",
-    "finished,A5,Ana,totals,,{on_a5}",
-  ])
-}
-
-test "ditto marks in the log are refused at the first, whatever follows it" {
-  log = log_with_notes(`"`, each("wrong total", `"wrong, again"`), each(`"`, ""))
-  expect run_report(each("queue", "levels"), light_after_two, log)
-    == refused("log.csv: line 7: a quote isn't closed: {one_line_rule}")
-}
-
-test "ditto marks in the levels are refused" {
-  levels =
-    file_of(["level,percent,clean_run,note", "full,100,0,agreed", `reduced,50,1,"`, `light,10,2,"`])
-  expect run_report("levels", levels, short_log)
-    == refused("levels.csv: line 3: a quote isn't closed: {one_line_rule}")
-}
-
-test "a name of two lines is refused where it starts, with CRLF line endings too" {
-  log = "event,item,clerk,task,result,note\r\nfinished,A1,Ana,totals,,\r\n\r\n"
-    + "finished,A2,\"Ana\r\nCruz\",totals,,\r\n"
-  expect run_report("queue", reduced_after_one, log)
-    == refused("log.csv: line 4: a quote isn't closed: {one_line_rule}")
-}
-
-test "quoted cells within one line are read, with either line ending" {
-  log = log_with_notes(`""""`, `"wrong total, 12"" pipe"`, `""""`)
-  expect run_report("queue", light_after_two, log.replace("\n", each("\n", "\r\n")))
-    == printed(["item,clerk,task,action", "A4,Ana,totals,recheck", "A5,Ana,totals,check"])
-}
-
-const clash = "differs only in capitals, white space or invisible characters"
-
-test "a clerk that differs only in capitals is refused, with both lines" {
+test "a result for Ben's B4 that's typed as A4 can't cancel Ana's recall" {
   log = log_after_promotion([
     "finished,A3,Ana,totals,",
-    "finished,A4,ana,totals,",
-    "audited,A4,,,critical",
+    "finished,A4,Ana,totals,",
+    "finished,A5,Ana,totals,",
+    "finished,B4,Ben,totals,",
+    "audited,A4,,{each("", "totals")},{each("clean", "minor", "critical")}",
+    "audited,A5,Ana,,critical",
   ])
   expect run_report(each("levels", "queue"), light_after_two, log)
-    == refused("log.csv: line 7: the clerk {clash} from the one on line 2")
+    == refused("log.csv: line 10: {spot_check_rule}")
 }
 
-test "a task that differs only in capitals is refused, whoever did the earlier one" {
-  log = log_of([
-    "finished,A1,Ana,vendors,",
-    "finished,A2,Ana,totals,",
+test "a spot check with no clerk is refused, whatever a later line does to its item" {
+  later = each("withdrawn,A3,,,", "audited,A4,Ana,,critical", "finished,A5,Ana,totals,")
+  log = log_after_promotion([
     "finished,A3,Ana,totals,",
-    "finished,B1,Ben, Totals ,",
+    "finished,A4,Ana,totals,",
+    "audited,A3,,,{each("clean", "critical")}",
+    later,
+  ])
+  expect run_report("queue", light_after_two, log) == refused("log.csv: line 8: {spot_check_rule}")
+}
+
+test "an audit needn't name the clerk of an item that's recalled or withdrawn" {
+  log = noted_log_of([
+    "finished,A3,Ana,totals,,",
+    "finished,A4,Ana,totals,,",
+    "finished,A5,Ana,totals,,",
+    "finished,A6,Ana,totals,,",
+    `finished,A7,Ana,totals,,""""`,
+    "finished,A8,Ana,totals,,",
+    "withdrawn,A4,,,,",
+    `audited,A6,Ana,,critical,"wrong total, 12"" pipe"`,
+    "withdrawn,A5,,,,",
+    "audited,A5,,,clean,",
+    "audited,A8,,,minor,",
+  ])
+  expect run_report("queue", light_after_two, log.replace("\n", "\r\n"))
+    == printed(["item,clerk,task,action", "A3,Ana,totals,recheck", "A7,Ana,totals,recheck"])
+}
+
+test "a second audit that names another clerk is refused for the clerk" {
+  log = log_of([
+    "finished,A1,Ana,totals,",
+    "audited,A1,,,clean",
+    "audited,A1,Ben,,minor",
   ])
   expect run_report("queue", light_after_two, log)
-    == refused("log.csv: line 5: the task {clash} from the one on line 3")
+    == refused("log.csv: line 4: this item was finished by another clerk or on another task")
 }
 
-test "accented letters have capitals too, and a clerk clashes on any task" {
+// ---- Withdrawals ----
+
+test "a withdrawal releases the clean audits that it held back" {
   log = log_of([
-    "finished,A1,Niño,totals,",
-    "finished,A2,Ben,totals,",
-    "finished,A3,NIÑO,vendors,",
+    "finished,A1,Ana,totals,",
+    "finished,A2,Ana,totals,",
+    "finished,A3,Ana,totals,",
+    "audited,A2,,,clean",
+    "audited,A3,,,clean",
+    "withdrawn,A1,,,",
   ])
   expect run_report("levels", light_after_two, log)
-    == refused("log.csv: line 4: the clerk {clash} from the one on line 2")
+    == printed(["clerk,task,level,percent,clean_run", "Ana,totals,light,10,2"])
 }
 
-test "accents tell clerks apart, capitals tell items apart, and a clerk isn't a task" {
+test "a promotion by a withdrawal applies only to the items that are finished after it" {
   log = log_of([
-    "finished,A1,Niño,totals,",
-    "finished,a1,Nino,totals,",
-    "finished,A2,Totals,totals,",
-    "audited,a1,,,clean",
+    "finished,A1,Ana,totals,",
+    "finished,A2,Ana,totals,",
+    "finished,A3,Ana,totals,",
+    "finished,A4,Ana,totals,",
+    "audited,A2,,,clean",
+    "audited,A3,,,clean",
+    "withdrawn,A1,,,",
+    "finished,A5,Ana,totals,",
+    "finished,A9,Ana,totals,",
+  ])
+  expect run_report("queue", light_after_two, log)
+    == printed(["item,clerk,task,action", "A4,Ana,totals,check", "A9,Ana,totals,check"])
+}
+
+test "a withdrawal leaves the run and the clerk's row alone, even if it's repeated" {
+  log = log_of([
+    "finished,A1,Ana,totals,",
+    "audited,A1,,,clean",
+    "finished,A2,Ana,totals,",
+    "withdrawn,A2,Ana,totals,",
+    "withdrawn,A2,,,",
+    "finished,A3,Ana,totals,",
+    "audited,A3,,,clean",
+    "finished,B1,Ben,vendors,",
+    "withdrawn,B1,Ben,,",
   ])
   expect run_report("levels", light_after_two, log) == printed([
-    "clerk,task,level,percent,clean_run",
-    "Nino,totals,full,100,1",
-    "Niño,totals,full,100,0",
-    "Totals,totals,full,100,0",
+    "clerk,task,level,percent,clean_run", "Ana,totals,light,10,2", "Ben,vendors,full,100,0",
   ])
 }
+
+test "a recall passes over a withdrawn item, and a recalled item can be withdrawn" {
+  log = log_after_promotion([
+    "finished,A3,Ana,totals,",
+    "finished,A4,Ana,totals,",
+    "finished,A5,Ana,totals,",
+    "finished,A6,Ana,totals,",
+    "finished,A7,Ana,totals,",
+    "withdrawn,A4,,,",
+    "audited,A6,Ana,,critical",
+    "withdrawn,A5,,,",
+  ])
+  expect run_report("queue", light_after_two, log)
+    == printed(["item,clerk,task,action", "A3,Ana,totals,recheck", "A7,Ana,totals,recheck"])
+}
+
+test "a withdrawn item's clean audit counts whenever it comes, and across an adoption" {
+  plans = jan_and_feb(percent: 20, clean_run: 3)
+  log = log_of([
+    "finished,A1,Ana,totals,",
+    "finished,A2,Ana,totals,",
+    "finished,A3,Ana,totals,",
+    "finished,A4,Ana,totals,",
+    "audited,A1,,,clean",
+    "withdrawn,A1,,,",
+    "withdrawn,A2,,,",
+    "withdrawn,A3,,,",
+    "adopted,feb,,,",
+    "audited,A4,,,clean",
+    "audited,A2,,,clean",
+  ])
+  expect run_report("levels", plans, log)
+    == printed(["clerk,task,level,percent,clean_run,plan", "Ana,totals,light,20,3,feb"])
+}
+
+test "a critical error in a withdrawn item still demotes its clerk, and recalls their other work" {
+  withdrawal = "withdrawn,A4,,,"
+  (earlier, later) =
+    each((withdrawal, "audited,A4,,,critical"), ("audited,A4,Ana,,critical", withdrawal))
+  log = log_after_promotion(["finished,A3,Ana,totals,", "finished,A4,Ana,totals,", earlier, later])
+  expect run_report("levels", light_after_two, log)
+    == printed(["clerk,task,level,percent,clean_run", "Ana,totals,full,100,0"])
+  expect run_report("queue", light_after_two, log)
+    == printed(["item,clerk,task,action", "A3,Ana,totals,recheck"])
+}
+
+test "after a critical error in a withdrawn item, its clerk's next item is checked" {
+  log = log_after_promotion([
+    "finished,A3,Ana,totals,",
+    "finished,A4,Ana,totals,",
+    "withdrawn,A4,,,",
+    "audited,A4,,,critical",
+    "finished,A6,Ana,totals,",
+  ])
+  expect run_report("queue", light_after_two, log)
+    == printed(["item,clerk,task,action", "A3,Ana,totals,recheck", "A6,Ana,totals,check"])
+}
+
+test "a withdrawal of an item that no earlier line finished is refused" {
+  log = log_of([
+    "finished,A1,Ana,totals,",
+    "withdrawn,A2,,,",
+    "finished,A2,Ana,totals,",
+  ])
+  expect run_report("queue", light_after_two, log)
+    == refused("log.csv: line 3: this item hasn't been finished")
+}
+
+test "a withdrawn item's id stays taken" {
+  log = log_of([
+    "finished,A1,Ana,totals,",
+    "withdrawn,A1,,,",
+    "finished,A1,Ana,totals,",
+  ])
+  expect run_report("queue", light_after_two, log)
+    == refused("log.csv: line 4: this item has already been finished")
+}
+
+test "a withdrawal that names another clerk is refused" {
+  log = log_of([
+    "finished,A1,Ana,totals,",
+    "finished,B1,Ben,totals,",
+    "withdrawn,B1,Ben,,",
+    "withdrawn,A1,Ben,,",
+  ])
+  expect run_report("queue", light_after_two, log)
+    == refused("log.csv: line 5: this item was finished by another clerk or on another task")
+}
+
+test "a withdrawal that has a result is refused" {
+  log = log_of(["finished,A1,Ana,totals,", "withdrawn,A1,,,clean"])
+  expect run_report(each("levels", "queue"), light_after_two, log)
+    == refused("log.csv: line 3: a withdrawal can't have a result")
+}
+
+// ---- Adopting a plan ----
 
 test "a higher percent applies only to the items that are finished after it's adopted" {
   plans = jan_and_feb(percent: 20, clean_run: 2)
@@ -307,29 +467,6 @@ test "a higher percent applies only to the items that are finished after it's ad
   expect run_report("queue", plans, log) == printed([
     "item,clerk,task,action",
     "A12,Ana,totals,check",
-  ])
-}
-
-test "a plan's seed applies while it's in force, and an earlier plan can come back" {
-  plans = with_column(jan_and_feb(percent: 5, clean_run: 2), ["seed", "", "", "mactan", ""])
-  log = log_of([
-    "finished,A1,Ana,totals,",
-    "audited,A1,,,clean",
-    "finished,A3,Ana,totals,",
-    "audited,A3,,,clean",
-    "finished,A9,Ana,totals,",
-    "adopted,feb,,,",
-    "finished,A6,Ana,totals,",
-    "finished,A2,Ana,totals,",
-    "adopted,jan,,,",
-    "finished,A12,Ana,totals,",
-    "finished,B9,Ana,totals,",
-  ])
-  expect run_report("queue", plans, log) == printed([
-    "item,clerk,task,action",
-    "A9,Ana,totals,check",
-    "A6,Ana,totals,check",
-    "B9,Ana,totals,check",
   ])
 }
 
@@ -438,12 +575,19 @@ test "an adoption has to spell its plan exactly" {
     == refused("log.csv: line 3: the levels file has no such plan")
 }
 
-test "a seed that's only on a plan's later row is refused, and isn't shown" {
-  plans = with_column(jan_and_feb(percent: 20, clean_run: 4), ["seed", "", "", "", "mactan"])
-  log = log_of(["finished,A1,Ana,totals,"])
-  expect run_report("queue", plans, log)
-    == refused("levels.csv: line 5: seed: must be blank, or the same as on the plan's first row")
+test "a levels file with no plan column has no plan to adopt" {
+  log = log_of(["adopted,{each("", "jan", "full")},,,"])
+  expect run_report("queue", light_after_two, log)
+    == refused("log.csv: line 2: the levels file has no such plan")
 }
+
+test "the one plan of a file with no plan column can't be adopted by its blank name" {
+  log = log_of(["finished,A1,Ana,totals,", "adopted,,,,"])
+  expect run_report("levels", light_after_two, log)
+    == refused("log.csv: line 3: the levels file has no such plan")
+}
+
+// ---- Plans and their seeds ----
 
 test "the levels report has a plan column exactly when the levels file does, even with no rows" {
   plans = file_of(["plan,level,percent,clean_run,seed", "jan,full,100,0,mactan"])
@@ -453,188 +597,116 @@ test "the levels report has a plan column exactly when the levels file does, eve
   expect run_report("levels", levels, log) == printed(["clerk,task,level,percent,clean_run"])
 }
 
+test "of two plans that break the rules for levels, the one that starts first is refused" {
+  plans = file_of([
+    "plan,level,percent,clean_run",
+    "jan,full,100,0",
+    "feb,full,100,0",
+    "feb,light,0,2",
+    "jan,light,10,0",
+  ])
+  log = log_of(["finished,A1,Ana,totals,"])
+  expect run_report("levels", plans, log)
+    == refused("levels.csv: line 5: a level must need a longer clean run than the one before it")
+}
+
+test "a plan's seed applies while it's in force, and an earlier plan can come back" {
+  plans = with_column(jan_and_feb(percent: 5, clean_run: 2), ["seed", "", "", "mactan", ""])
+  log = log_of([
+    "finished,A1,Ana,totals,",
+    "audited,A1,,,clean",
+    "finished,A3,Ana,totals,",
+    "audited,A3,,,clean",
+    "finished,A9,Ana,totals,",
+    "adopted,feb,,,",
+    "finished,A6,Ana,totals,",
+    "finished,A2,Ana,totals,",
+    "adopted,jan,,,",
+    "finished,A12,Ana,totals,",
+    "finished,B9,Ana,totals,",
+  ])
+  expect run_report("queue", plans, log) == printed([
+    "item,clerk,task,action",
+    "A9,Ana,totals,check",
+    "A6,Ana,totals,check",
+    "B9,Ana,totals,check",
+  ])
+}
+
 test "the first plan's seed replaces --seed, but not in a file with no plan column" {
   levels = with_column(reduced_after_one, ["seed", "mactan", ""])
   expect sampled_with("cebu", with_column(levels, ["plan", "jan", "jan"])) == "4 23 26"
   expect sampled_with("cebu", with_column(levels, ["note", "jan", "jan"])) == "2 6 10 12 24 34"
 }
 
-test "a levels file with no plan column has no plan to adopt" {
-  log = log_of(["adopted,{each("", "jan", "full")},,,"])
-  expect run_report("queue", light_after_two, log)
-    == refused("log.csv: line 2: the levels file has no such plan")
+test "a seed that's only on a plan's later row is refused, and isn't shown" {
+  plans = with_column(jan_and_feb(percent: 20, clean_run: 4), ["seed", "", "", "", "mactan"])
+  log = log_of(["finished,A1,Ana,totals,"])
+  expect run_report("queue", plans, log)
+    == refused("levels.csv: line 5: seed: must be blank, or the same as on the plan's first row")
 }
 
-test "a withdrawal releases the clean audits that it held back" {
-  log = log_of([
-    "finished,A1,Ana,totals,",
-    "finished,A2,Ana,totals,",
-    "finished,A3,Ana,totals,",
-    "audited,A2,,,clean",
-    "audited,A3,,,clean",
-    "withdrawn,A1,,,",
+test "a misspelled seed heading can't keep a leaked seed in use" {
+  plans = with_column(jan_and_feb(percent: 10, clean_run: 2), ["seed", "", "", "mactan", ""])
+  log = log_after_promotion([
+    "adopted,feb,,,",
+    "finished,B1,Ana,totals,",
+    "finished,B21,Ana,totals,",
   ])
-  expect run_report("levels", light_after_two, log)
-    == printed(["clerk,task,level,percent,clean_run", "Ana,totals,light,10,2"])
+  expect run_report("queue", plans, log)
+    == printed(["item,clerk,task,action", "B1,Ana,totals,check"])
+  expect run_report("queue", plans.replace("seed", each("new seed", "New Seed")), log)
+    == refused("levels.csv: line 1: the heading of column 5 must be just seed")
 }
 
-test "a promotion by a withdrawal applies only to the items that are finished after it" {
-  log = log_of([
-    "finished,A1,Ana,totals,",
-    "finished,A2,Ana,totals,",
-    "finished,A3,Ana,totals,",
-    "finished,A4,Ana,totals,",
-    "audited,A2,,,clean",
-    "audited,A3,,,clean",
-    "withdrawn,A1,,,",
-    "finished,A5,Ana,totals,",
-    "finished,A9,Ana,totals,",
-  ])
-  expect run_report("queue", light_after_two, log)
-    == printed(["item,clerk,task,action", "A4,Ana,totals,check", "A9,Ana,totals,check"])
-}
+// ---- The names of clerks and tasks ----
 
-test "a recall passes over a withdrawn item, and a recalled item can be withdrawn" {
+const clash = "differs only in capitals, white space or invisible characters"
+
+test "a clerk that differs only in capitals is refused, with both lines" {
   log = log_after_promotion([
     "finished,A3,Ana,totals,",
-    "finished,A4,Ana,totals,",
-    "finished,A5,Ana,totals,",
-    "finished,A6,Ana,totals,",
-    "finished,A7,Ana,totals,",
-    "withdrawn,A4,,,",
-    "audited,A6,Ana,,critical",
-    "withdrawn,A5,,,",
+    "finished,A4,ana,totals,",
+    "audited,A4,,,critical",
   ])
-  expect run_report("queue", light_after_two, log)
-    == printed(["item,clerk,task,action", "A3,Ana,totals,recheck", "A7,Ana,totals,recheck"])
+  expect run_report(each("levels", "queue"), light_after_two, log)
+    == refused("log.csv: line 7: the clerk {clash} from the one on line 2")
 }
 
-test "a withdrawal leaves the run and the clerk's row alone, even if it's repeated" {
+test "a task that differs only in capitals is refused, whoever did the earlier one" {
   log = log_of([
-    "finished,A1,Ana,totals,",
-    "audited,A1,,,clean",
+    "finished,A1,Ana,vendors,",
     "finished,A2,Ana,totals,",
-    "withdrawn,A2,Ana,totals,",
-    "withdrawn,A2,,,",
     "finished,A3,Ana,totals,",
-    "audited,A3,,,clean",
-    "finished,B1,Ben,vendors,",
-    "withdrawn,B1,Ben,,",
+    "finished,B1,Ben, Totals ,",
+  ])
+  expect run_report("queue", light_after_two, log)
+    == refused("log.csv: line 5: the task {clash} from the one on line 3")
+}
+
+test "accented letters have capitals too, and a clerk clashes on any task" {
+  log = log_of([
+    "finished,A1,Niño,totals,",
+    "finished,A2,Ben,totals,",
+    "finished,A3,NIÑO,vendors,",
+  ])
+  expect run_report("levels", light_after_two, log)
+    == refused("log.csv: line 4: the clerk {clash} from the one on line 2")
+}
+
+test "accents tell clerks apart, capitals tell items apart, and a clerk isn't a task" {
+  log = log_of([
+    "finished,A1,Niño,totals,",
+    "finished,a1,Nino,totals,",
+    "finished,A2,Totals,totals,",
+    "audited,a1,,,clean",
   ])
   expect run_report("levels", light_after_two, log) == printed([
-    "clerk,task,level,percent,clean_run", "Ana,totals,light,10,2", "Ben,vendors,full,100,0",
+    "clerk,task,level,percent,clean_run",
+    "Nino,totals,full,100,1",
+    "Niño,totals,full,100,0",
+    "Totals,totals,full,100,0",
   ])
-}
-
-test "a withdrawn item's clean audit counts whenever it comes, and across an adoption" {
-  plans = jan_and_feb(percent: 20, clean_run: 3)
-  log = log_of([
-    "finished,A1,Ana,totals,",
-    "finished,A2,Ana,totals,",
-    "finished,A3,Ana,totals,",
-    "finished,A4,Ana,totals,",
-    "audited,A1,,,clean",
-    "withdrawn,A1,,,",
-    "withdrawn,A2,,,",
-    "withdrawn,A3,,,",
-    "adopted,feb,,,",
-    "audited,A4,,,clean",
-    "audited,A2,,,clean",
-  ])
-  expect run_report("levels", plans, log)
-    == printed(["clerk,task,level,percent,clean_run,plan", "Ana,totals,light,20,3,feb"])
-}
-
-test "a withdrawal of an item that no earlier line finished is refused" {
-  log = log_of([
-    "finished,A1,Ana,totals,",
-    "withdrawn,A2,,,",
-    "finished,A2,Ana,totals,",
-  ])
-  expect run_report("queue", light_after_two, log)
-    == refused("log.csv: line 3: this item hasn't been finished")
-}
-
-test "a withdrawn item's id stays taken" {
-  log = log_of([
-    "finished,A1,Ana,totals,",
-    "withdrawn,A1,,,",
-    "finished,A1,Ana,totals,",
-  ])
-  expect run_report("queue", light_after_two, log)
-    == refused("log.csv: line 4: this item has already been finished")
-}
-
-test "a withdrawal that names another clerk is refused" {
-  log = log_of([
-    "finished,A1,Ana,totals,",
-    "finished,B1,Ben,totals,",
-    "withdrawn,B1,Ben,,",
-    "withdrawn,A1,Ben,,",
-  ])
-  expect run_report("queue", light_after_two, log)
-    == refused("log.csv: line 5: this item was finished by another clerk or on another task")
-}
-
-test "a withdrawal that has a result is refused" {
-  log = log_of(["finished,A1,Ana,totals,", "withdrawn,A1,,,clean"])
-  expect run_report(each("levels", "queue"), light_after_two, log)
-    == refused("log.csv: line 3: a withdrawal can't have a result")
-}
-
-test "a critical error in a withdrawn item still demotes its clerk, and recalls their other work" {
-  withdrawal = "withdrawn,A4,,,"
-  (earlier, later) =
-    each((withdrawal, "audited,A4,,,critical"), ("audited,A4,Ana,,critical", withdrawal))
-  log = log_after_promotion(["finished,A3,Ana,totals,", "finished,A4,Ana,totals,", earlier, later])
-  expect run_report("levels", light_after_two, log)
-    == printed(["clerk,task,level,percent,clean_run", "Ana,totals,full,100,0"])
-  expect run_report("queue", light_after_two, log)
-    == printed(["item,clerk,task,action", "A3,Ana,totals,recheck"])
-}
-
-const spot_check_rule = "this item isn't in the queue, and a spot check must name its clerk"
-
-test "a result for Ben's B4 that's typed as A4 can't cancel Ana's recall" {
-  log = log_after_promotion([
-    "finished,A3,Ana,totals,",
-    "finished,A4,Ana,totals,",
-    "finished,A5,Ana,totals,",
-    "finished,B4,Ben,totals,",
-    "audited,A4,,{each("", "totals")},{each("clean", "minor", "critical")}",
-    "audited,A5,Ana,,critical",
-  ])
-  expect run_report(each("levels", "queue"), light_after_two, log)
-    == refused("log.csv: line 10: {spot_check_rule}")
-}
-
-test "a spot check with no clerk is refused, whatever a later line does to its item" {
-  later = each("withdrawn,A3,,,", "audited,A4,Ana,,critical", "finished,A5,Ana,totals,")
-  log = log_after_promotion([
-    "finished,A3,Ana,totals,",
-    "finished,A4,Ana,totals,",
-    "audited,A3,,,{each("clean", "critical")}",
-    later,
-  ])
-  expect run_report("queue", light_after_two, log) == refused("log.csv: line 8: {spot_check_rule}")
-}
-
-test "an audit needn't name the clerk of an item that's recalled or withdrawn" {
-  log = noted_log_of([
-    "finished,A3,Ana,totals,,",
-    "finished,A4,Ana,totals,,",
-    "finished,A5,Ana,totals,,",
-    "finished,A6,Ana,totals,,",
-    `finished,A7,Ana,totals,,""""`,
-    "finished,A8,Ana,totals,,",
-    "withdrawn,A4,,,,",
-    `audited,A6,Ana,,critical,"wrong total, 12"" pipe"`,
-    "withdrawn,A5,,,,",
-    "audited,A5,,,clean,",
-    "audited,A8,,,minor,",
-  ])
-  expect run_report("queue", light_after_two, log.replace("\n", "\r\n"))
-    == printed(["item,clerk,task,action", "A3,Ana,totals,recheck", "A7,Ana,totals,recheck"])
 }
 
 test "a no-break space after Ana doesn't make another clerk, who would take her error" {
@@ -669,17 +741,17 @@ test "a curly ditto mark isn't a clerk or a task" {
     == refused("log.csv: line 7: {column}: must be a name with a letter or a digit")
 }
 
-test "a misspelled seed heading can't keep a leaked seed in use" {
-  plans = with_column(jan_and_feb(percent: 10, clean_run: 2), ["seed", "", "", "mactan", ""])
-  log = log_after_promotion([
-    "adopted,feb,,,",
-    "finished,B1,Ana,totals,",
-    "finished,B21,Ana,totals,",
-  ])
-  expect run_report("queue", plans, log)
-    == printed(["item,clerk,task,action", "B1,Ana,totals,check"])
-  expect run_report("queue", plans.replace("seed", each("new seed", "New Seed")), log)
-    == refused("levels.csv: line 1: the heading of column 5 must be just seed")
+test "a finished line's clerk is refused before its task and its id" {
+  log = log_of(["finished,A1,Ana,totals,", "finished,A1,ana,”,"])
+  expect run_report("queue", light_after_two, log)
+    == refused("log.csv: line 3: the clerk {clash} from the one on line 2")
+}
+
+// ---- The marks that keep a cell from running as a formula ----
+
+test "an id can't run as a spreadsheet formula" {
+  expect run_report("queue", reduced_after_one, log_of(["finished,=1+1,Ana,totals,"]))
+    == printed(["item,clerk,task,action", `"'=1+1","Ana","totals","check"`])
 }
 
 test "an audit or a withdrawal may give its id, clerk and task as the queue prints them" {
@@ -713,6 +785,74 @@ test "an id means the item that has exactly that id, even if the queue prints an
   ])
 }
 
+// ---- Columns, quotes and line breaks ----
+
+test "both files may be saved by a spreadsheet, with their columns in any order" {
+  levels = file_of(["Seed,Clean_Run,LEVEL,percent", "mactan,0,full,100", ",,,", ",2,light,10"])
+  log = file_of([
+    "\u{feff}Result,Task,Clerk,Item,Event",
+    ",totals,Ana,A1,finished",
+    " clean ,,,A1,audited",
+    ",,,,",
+    "",
+    ",totals, Ana ,A2,finished",
+    "clean,,,A2,audited",
+    ",totals,Ana,B1,finished",
+    ",totals,Ana,B21,finished",
+    `,totals,"Uy, Ben",000123,finished`,
+  ])
+  expect run_report("queue", levels, log)
+    == printed(["item,clerk,task,action", "B21,Ana,totals,check", `000123,"Uy, Ben",totals,check`])
+}
+
+const one_line_rule = `a cell can't span lines, and a stray " may be the cause`
+
+// The last three lines are A4, a critical audit of A3, and A5, with these notes.
+fn log_with_notes(on_a4: Str, on_audit: Str, on_a5: Str) -> Text {
+  noted_log_of([
+    "finished,A3,Ana,totals,,rush job",
+    "finished,A4,Ana,totals,,{on_a4}",
+    "audited,A3,Ana,,critical,{on_audit}",
+    "finished,A5,Ana,totals,,{on_a5}",
+  ])
+}
+
+test "ditto marks in the log are refused at the first, whatever follows it" {
+  log = log_with_notes(`"`, each("wrong total", `"wrong, again"`), each(`"`, ""))
+  expect run_report(each("queue", "levels"), light_after_two, log)
+    == refused("log.csv: line 7: a quote isn't closed: {one_line_rule}")
+}
+
+test "ditto marks in the levels are refused" {
+  levels =
+    file_of(["level,percent,clean_run,note", "full,100,0,agreed", `reduced,50,1,"`, `light,10,2,"`])
+  expect run_report("levels", levels, short_log)
+    == refused("levels.csv: line 3: a quote isn't closed: {one_line_rule}")
+}
+
+test "a name of two lines is refused where it starts, with CRLF line endings too" {
+  log = "event,item,clerk,task,result,note\r\nfinished,A1,Ana,totals,,\r\n\r\n"
+    + "finished,A2,\"Ana\r\nCruz\",totals,,\r\n"
+  expect run_report("queue", reduced_after_one, log)
+    == refused("log.csv: line 4: a quote isn't closed: {one_line_rule}")
+}
+
+test "quoted cells within one line are read, with either line ending" {
+  log = log_with_notes(`""""`, `"wrong total, 12"" pipe"`, `""""`)
+  expect run_report("queue", light_after_two, log.replace("\n", each("\n", "\r\n")))
+    == printed(["item,clerk,task,action", "A4,Ana,totals,recheck", "A5,Ana,totals,check"])
+}
+
+// ---- Exit codes ----
+
+test "a mistake in a file exits with 1, and nothing is printed" {
+  log = "{short_log}audited,z,,,critical\n"
+  expect run_report("queue", reduced_after_one, log)
+    == refused("log.csv: line 8: this item hasn't been finished")
+  expect run_report("levels", "{reduced_after_one}never,0,9\n", log)
+    == refused("levels.csv: line 4: a level must check more than 0 percent")
+}
+
 test "a wrong command line or a file that can't be read exits with 2" {
   with_files(reduced_after_one, short_log, () => {
     expect run_command("queue levels.csv log.csv").exit_code == 2
@@ -738,121 +878,4 @@ test "a reader that goes away ends the tool with 141" {
     process.close_output()
     expect process.wait_for_exit(1m) == 141
   })
-}
-
-test "a recall starts after the nearest earlier clean audit, and runs past a later one" {
-  log = log_after_promotion([
-    "finished,A3,Ana,totals,",
-    "finished,A4,Ana,totals,",
-    "audited,A4,Ana,,clean",
-    "finished,A5,Ana,totals,",
-    "finished,A9,Ana,totals,",
-    "finished,B1,Ana,vendors,",
-    "finished,A6,Ana,totals,",
-    "finished,A7,Ana,totals,",
-    "finished,A8,Ana,totals,",
-    "finished,A12,Ana,totals,",
-    "audited,A8,Ana,,clean",
-    "audited,A6,Ana,,critical",
-  ])
-  expect run_report("queue", light_after_two, log) == printed([
-    "item,clerk,task,action",
-    "A5,Ana,totals,recheck",
-    "A9,Ana,totals,check",
-    "B1,Ana,vendors,check",
-    "A7,Ana,totals,recheck",
-    "A12,Ana,totals,recheck",
-  ])
-}
-
-test "a minor error costs one level, and a late critical one may cost none" {
-  levels = file_of(["level,percent,clean_run", "full,100.00,0", "reduced,12.50,1", "light,.05,3.0"])
-  log = log_of([
-    "finished,B1,Ben,totals,",
-    "finished,B2,Ben,totals,",
-    "finished,B3,Ben,totals,",
-    "finished,B4,Ben,totals,",
-    "audited,B1,,,clean",
-    "audited,B2,,,clean",
-    "audited,B3,,,clean",
-    "audited,B4,,,minor",
-    "finished,A1,Ana,totals,",
-    "finished,A2,Ana,totals,",
-    "finished,A3,Ana,totals,",
-    "finished,A4,Ana,totals,",
-    "audited,A2,,,clean",
-    "audited,A3,,,clean",
-    "audited,A4,,,clean",
-    "audited,A1,,,critical",
-  ])
-  expect run_report("levels", levels, log) == printed([
-    "clerk,task,level,percent,clean_run",
-    "Ana,totals,light,0.05,3",
-    "Ben,totals,reduced,12.5,0",
-  ])
-}
-
-test "both files may be saved by a spreadsheet, with their columns in any order" {
-  levels = file_of(["Seed,Clean_Run,LEVEL,percent", "mactan,0,full,100", ",,,", ",2,light,10"])
-  log = file_of([
-    "\u{feff}Result,Task,Clerk,Item,Event",
-    ",totals,Ana,A1,finished",
-    " clean ,,,A1,audited",
-    ",,,,",
-    "",
-    ",totals, Ana ,A2,finished",
-    "clean,,,A2,audited",
-    ",totals,Ana,B1,finished",
-    ",totals,Ana,B21,finished",
-    `,totals,"Uy, Ben",000123,finished`,
-  ])
-  expect run_report("queue", levels, log)
-    == printed(["item,clerk,task,action", "B21,Ana,totals,check", `000123,"Uy, Ben",totals,check`])
-}
-
-test "after a critical error in a withdrawn item, its clerk's next item is checked" {
-  log = log_after_promotion([
-    "finished,A3,Ana,totals,",
-    "finished,A4,Ana,totals,",
-    "withdrawn,A4,,,",
-    "audited,A4,,,critical",
-    "finished,A6,Ana,totals,",
-  ])
-  expect run_report("queue", light_after_two, log)
-    == printed(["item,clerk,task,action", "A3,Ana,totals,recheck", "A6,Ana,totals,check"])
-}
-
-test "the one plan of a file with no plan column can't be adopted by its blank name" {
-  log = log_of(["finished,A1,Ana,totals,", "adopted,,,,"])
-  expect run_report("levels", light_after_two, log)
-    == refused("log.csv: line 3: the levels file has no such plan")
-}
-
-test "a finished line's clerk is refused before its task and its id" {
-  log = log_of(["finished,A1,Ana,totals,", "finished,A1,ana,”,"])
-  expect run_report("queue", light_after_two, log)
-    == refused("log.csv: line 3: the clerk {clash} from the one on line 2")
-}
-
-test "a second audit that names another clerk is refused for the clerk" {
-  log = log_of([
-    "finished,A1,Ana,totals,",
-    "audited,A1,,,clean",
-    "audited,A1,Ben,,minor",
-  ])
-  expect run_report("queue", light_after_two, log)
-    == refused("log.csv: line 4: this item was finished by another clerk or on another task")
-}
-
-test "of two plans that break the rules for levels, the one that starts first is refused" {
-  plans = file_of([
-    "plan,level,percent,clean_run",
-    "jan,full,100,0",
-    "feb,full,100,0",
-    "feb,light,0,2",
-    "jan,light,10,0",
-  ])
-  log = log_of(["finished,A1,Ana,totals,"])
-  expect run_report("levels", plans, log)
-    == refused("levels.csv: line 5: a level must need a longer clean run than the one before it")
 }
