@@ -1,8 +1,7 @@
 // Writes drawn events to a log in a drawn layout, and checks that reading it has the same effect as
-// telling an office of each event directly. The CSV is written by hand, and not by the csv library.
-import random
-import ./ladder { Ladder, Level, Percent }
-import ./levels_file
+// telling an office of each event directly.
+import ./drawn_csv { Layout, Name }
+import ./ladder { Ladder, Level }
 import ./log_file
 import ./office { Assignment, Office }
 import ./plan { Plan }
@@ -10,32 +9,12 @@ import ./status { Verdict }
 
 type Column = event | item | clerk | task | result | note
 
-data Layout {
-  shuffle: u16,  // seeds the order of the columns
-  has_note: Bool,
-  has_capitals: Bool,
-  has_padding: Bool,
-  quotes_everything: Bool,
-  has_crlf: Bool,
-  has_byte_order_mark: Bool,
-  has_last_line_ending: Bool,
-}
-
 fn Layout.columns(self) -> List<Column> {
-  var columns = Column.all.filter(column => @has_note or column != :note)
-  var rng = random.new(@shuffle)
-  rng.shuffle(edit columns)
-  columns
-}
-
-fn Layout.cell(self, value: Str) -> Text {
-  padded = if @has_padding { " {value}\t" } else { "{value}" }
-  needs_quotes = @quotes_everything or value.has(',') or value.has('"') or value.has('\n')
-  if needs_quotes { `"` + padded.replace(`"`, `""`) + `"` } else { padded }
+  Column.all.filter(column => @has_note or column != :note)
 }
 
 fn Layout.row(self, value_in: fn(Column) -> Text) -> Text {
-  @columns().map(column => @cell(value_in(column))).join(",")
+  @line(@columns().map(column => value_in(column)))
 }
 
 fn Layout.audited_row(self, item: Str, named: Assignment, verdict: Verdict) -> Text {
@@ -49,24 +28,9 @@ fn Layout.audited_row(self, item: Str, named: Assignment, verdict: Verdict) -> T
   })
 }
 
-fn Layout.file(self, rows: [Text]) -> Text {
-  ending = if @has_crlf { "\r\n" } else { "\n" }
+fn Layout.log(self, rows: [Text]) -> Text {
   header = @row(column => if @has_capitals { column.name.upper_ascii() } else { column.name })
-  var text: Text = if @has_byte_order_mark { "\u{feff}{header}" } else { header }
-  for row in rows { text.add("{ending}{row}") }
-  if @has_last_line_ending { text.add(ending) }
-  text
-}
-
-// Some of these differ only in case, and some could be mistaken for a comment or a header.
-table Name  | value: Str {
-  plain     | "Ana"
-  lowercase | "ana"
-  comma     | "Peña, Ana"
-  quoted    | `5" disk`
-  ditto     | `"`
-  comment   | "#7"
-  heading   | "event"
+  @file([header] + rows)
 }
 
 // An audit's number picks one of the items that haven't been audited.
@@ -200,7 +164,7 @@ fn Log.expect_same_as(self, office: Office) {
 
 fn Log.expect_to_read_back(self) {
   var office = new_office()
-  log_file.replay(edit office, plans, @layout.file(@rows))
+  log_file.replay(edit office, plans, @layout.log(@rows))
   @expect_same_as(office)
 }
 
@@ -219,7 +183,7 @@ test "no line is lost, whichever column comes first or last" (layout: Layout) {
   var ends = Set<(Column, Column)>(), shuffled = Layout { ..layout, has_note: true }
   while ends.size < 6 * 5 {
     shuffled.shuffle = shuffled.shuffle +% 1
-    columns = shuffled.columns()
+    columns = shuffled.in_order(Column.all)
     if ends.has((columns[0], columns[5])) { continue }
 
     ends.add((columns[0], columns[5]))
@@ -238,7 +202,7 @@ test "a row with one cell filled is refused at its line, and the lines before it
   stray_line = 2 + log.rows.size
 
   var office = new_office()
-  log_file.replay(edit office, plans, log.layout.file(log.rows + [stray_row])) catch invalid {
+  log_file.replay(edit office, plans, log.layout.log(log.rows + [stray_row])) catch invalid {
     expect invalid.line == stray_line
     log.expect_same_as(office)
     return
@@ -265,7 +229,7 @@ test "an audit with no clerk is refused if its item is unchecked, and only then"
     task = if names_task { log.office.assignment(item)?.task else "" } else { "" }
     row = layout.audited_row(item, Assignment { clerk: "", task }, verdict)
     var office = new_office(), refused_line: Int? = none
-    log_file.replay(edit office, plans, layout.file(log.rows + [row])) catch invalid {
+    log_file.replay(edit office, plans, layout.log(log.rows + [row])) catch invalid {
       refused_line = invalid.line
       log.expect_same_as(office)
     }
@@ -307,7 +271,7 @@ test "a line break in any cell of any row is refused at the line where the cell 
   (text, line) = if kind is :header {
     (([row] + rows).join("\n"), 1)
   } else {
-    (layout.file(rows + [row]), 2 + rows.size)
+    (layout.log(rows + [row]), 2 + rows.size)
   }
 
   var office = new_office()
@@ -367,7 +331,7 @@ test "a log is refused at its first clash of spellings, and only for one" (
   }
 
   var office = new_office()
-  log_file.replay(edit office, plans, layout.file(rows)) catch invalid {
+  log_file.replay(edit office, plans, layout.log(rows)) catch invalid {
     expect expected == invalid.text()
     return
   }
@@ -415,135 +379,11 @@ test "a finished line is refused exactly if its clerk or its task has no letter 
   )
 
   var office = new_office()
-  log_file.replay(edit office, plans, layout.file([row])) catch invalid {
+  log_file.replay(edit office, plans, layout.log([row])) catch invalid {
     expect faulty is some((column, _)) and invalid.text().starts_with("line 2: {column}: ")
     expect invalid.reason.ends_with("must be a name with a letter or a digit")
     return
   }
 
   expect faulty is none
-}
-
-// Each step down the ladder takes this much more than the least that it could.
-data Gap { hundredths: u8, clean_audits: u16 }
-type Gaps = List<Gap> where it.size <= 20
-
-fn levels_with(gaps: Gaps) -> List<Level> {
-  var levels: List<Level> = [Level { name: "full", percent: 100, clean_run: 0 }]
-  for index, gap in gaps {
-    levels.push(Level {
-      name: "{Name.all[index % Name.all.size].value} {index}",
-      percent: Percent.units(levels[index].percent.units - 1 - gap.hundredths),
-      clean_run: levels[index].clean_run + 1 + gap.clean_audits,
-    })
-  }
-
-  levels
-}
-
-test "each line of drawn levels reaches the ladder" (layout: Layout, gaps: Gaps) {
-  levels = levels_with(gaps)
-  var order = [0, 1, 2, 3], rng = random.new(layout.shuffle)
-  rng.shuffle(edit order)
-  var rows: List<List<Text>> = [["Level", "percent", "CLEAN_RUN", "note"]]
-  for level in levels {
-    rows.push([level.name, "{level.percent}", "{level.clean_run}", ""])
-    rows.push(["", "", "", ""])
-  }
-
-  lines = rows.map(row => order.map(column => layout.cell(row[column])).join(","))
-  expect levels_file.read_plans(lines.join("\n"), "seed")
-    == [Plan { ladder: Ladder(levels), seed: "seed" }]
-}
-
-data DrawnPlan { gaps: Gaps, seed: Name?, repeats_seed: Bool }
-type DrawnPlans = List<DrawnPlan> where 1 <= it.size <= 7
-
-test "each line of drawn plans reaches its plan, however they're interleaved" (
-  layout: Layout,
-  drawn: DrawnPlans,
-) {
-  var turns = List<Int>(), order = [0, 1, 2, 3, 4], rng = random.new(layout.shuffle)
-  for index, plan in drawn { turns.grow_by(plan.gaps.size + 1, index) }
-  rng.shuffle(edit turns)
-  rng.shuffle(edit order)
-
-  var rows: List<List<Text>> = [["PLAN", "level", "percent", "clean_run", "Seed"]]
-  var expected = List<Plan>()
-  for turn, index in turns {
-    name = Name.all[index].value
-    seed = drawn[index].seed?.value
-    levels = levels_with(drawn[index].gaps)
-    rung = turns[..turn].count(earlier => earlier == index)
-    if rung == 0 {
-      expected.push(Plan { name, ladder: Ladder(levels), seed: seed else "seed" })
-    }
-
-    level = levels[rung]
-    seed_cell = if rung == 0 or drawn[index].repeats_seed { seed else "" } else { "" }
-    rows.push([name, level.name, "{level.percent}", "{level.clean_run}", seed_cell])
-  }
-
-  lines = rows.map(row => order.map(column => layout.cell(row[column])).join(","))
-  expect levels_file.read_plans(lines.join("\n"), "seed") == expected
-}
-
-// What someone may type before or after the word in a heading.
-table Affix      | value: Str {
-  nothing        | ""
-  space          | " "
-  no_break_space | "\u{a0}"
-  plural         | "s"
-  word           | " new "
-  underscore     | "_2"
-}
-
-data SeedHeading { before: Affix, capitals: [Bool; 4], after: Affix }
-
-fn SeedHeading.value(self) -> Text {
-  var word = ""
-  for index, is_capital in @capitals {
-    letter = "seed"[index..index + 1]
-    word.add(if is_capital { letter.upper_ascii() } else { letter })
-  }
-
-  "{@before.value}{word}{@after.value}"
-}
-
-test "a plan's seed is never passed over for the way that its heading is typed" (
-  layout: Layout,
-  heading: SeedHeading,
-  has_plan: Bool,
-  has_seed: Bool,
-) {
-  is_just_seed = [heading.before, heading.after].all(affix => affix is :nothing | :space)
-  var columns: List<(Text, Text)> = [
-    ("level", "full"),
-    ("percent", "100"),
-    ("clean_run", "0"),
-    (heading.value(), "mactan"),
-  ]
-  if has_plan { columns.push(("plan", "feb")) }
-  if has_seed and not is_just_seed { columns.push(("seed", "bohol")) }
-  var rng = random.new(layout.shuffle)
-  rng.shuffle(edit columns)
-
-  header = columns.map(column => layout.cell(column.0)).join(",")
-  row = columns.map(column => layout.cell(column.1)).join(",")
-  parsed = levels_file.read_plans("\n{header}\n{row}", "leaked") catch invalid {
-    expect has_plan and not has_seed and not is_just_seed
-    expect columns.find_where(column => column.1 == "mactan") is some(index)
-      and invalid.text() == "line 2: the heading of column {index + 1} must be just seed"
-    return
-  }
-
-  expected = if not has_plan {
-    "leaked"
-  } else if has_seed and not is_just_seed {
-    "bohol"
-  } else {
-    "mactan"
-  }
-
-  expect parsed[0].seed == expected
 }
