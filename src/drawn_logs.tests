@@ -9,29 +9,39 @@ import ./status { Verdict }
 
 type Column = event | item | clerk | task | result | note
 
-fn Layout.columns(self) -> List<Column> {
-  Column.all.filter(column => @has_note or column != :note)
+data Row {
+  event: Text = "",
+  item: Text = "",
+  clerk: Text = "",
+  task: Text = "",
+  result: Text = "",
+  note: Text = "",
 }
 
-fn Layout.row(self, value_in: fn(Column) -> Text) -> Text {
-  @line(@columns().map(column => value_in(column)))
+fn Row.cell(self, column: Column) -> Text {
+  match column {
+    :event => @event
+    :item => @item
+    :clerk => @clerk
+    :task => @task
+    :result => @result
+    :note => @note
+  }
 }
 
-fn Layout.audited_row(self, item: Str, named: Assignment, verdict: Verdict) -> Text {
-  @row(column => match column {
-    :event => "audited"
-    :item => item
-    :clerk => named.clerk
-    :task => named.task
-    :result => verdict.name
-    :note => ""
-  })
+fn Layout.line_by(self, cell_in: fn(Column) -> Text) -> Text {
+  @line(Column.all.filter(column => @has_note or column != :note).map(column => cell_in(column)))
 }
+
+fn Layout.row(self, row: Row) -> Text { @line_by(column => row.cell(column)) }
 
 fn Layout.log(self, rows: [Text]) -> Text {
-  header = @row(column => if @has_capitals { column.name.upper_ascii() } else { column.name })
+  header = @line_by(column => if @has_capitals { column.name.upper_ascii() } else { column.name })
   @file([header] + rows)
 }
+
+// A ditto mark may be a plan's name, a note or part of an id, but not a clerk or a task.
+type ClerkOrTask = Name where it != :ditto
 
 // An audit's number picks one of the items that haven't been audited.
 data Audit { number: u8, verdict: Verdict, names_clerk: Bool, names_task: Bool }
@@ -40,10 +50,10 @@ data Audit { number: u8, verdict: Verdict, names_clerk: Bool, names_task: Bool }
 data Withdrawal { number: u8, names_clerk: Bool, names_task: Bool }
 
 type Line =
-  | finished(clerk: Name, task: Name, note: Name?)
+  | finished(clerk: ClerkOrTask, task: ClerkOrTask, note: Name?)
   | audited(Audit)
   | withdrawn(Withdrawal)
-  | adopted(plan: Name, task: Name?)
+  | adopted(plan: Name, task: ClerkOrTask?)
   | cleared
   | empty
 
@@ -62,13 +72,13 @@ fn new_office() -> Office { Office.starting_with(plan_named(:plain)) }
 // The rows written so far, and an office that was told of the same events.
 type Log { layout: Layout, office: Office, rows: List<Text> = [], items: List<Text> = [] }
 
+fn Log.add_row(edit self, row: Row) { @rows.push(@layout.row(row)) }
+
 // No Name has an accented capital.
 fn is_slip(name: Str, other: Str) -> Bool { name != other and name.equals_no_case_ascii(other) }
 
-// Leaves out a line with a ditto mark for a name or a slip of capitals, which no good log has.
+// Leaves out a line with a slip of capitals, which no good log has.
 fn Log.add_finished(edit self, assignment: Assignment, note: Str) {
-  if assignment.clerk == Name.ditto.value or assignment.task == Name.ditto.value { return }
-
   for row in @office.levels() {
     if is_slip(assignment.clerk, row.assignment.clerk) { return }
     if is_slip(assignment.task, row.assignment.task) { return }
@@ -77,14 +87,7 @@ fn Log.add_finished(edit self, assignment: Assignment, note: Str) {
   item = "{Name.all[@items.size % Name.all.size].value} {@items.size / Name.all.size}"
   @office.finish(item, assignment)
   @items.push(item)
-  @rows.push(@layout.row(column => match column {
-    :event => "finished"
-    :item => item
-    :clerk => assignment.clerk
-    :task => assignment.task
-    :result => ""
-    :note => note
-  }))
+  @add_row(Row { event: "finished", item, clerk: assignment.clerk, task: assignment.task, note })
 }
 
 fn Log.add_audited(edit self, audit: Audit) {
@@ -94,13 +97,14 @@ fn Log.add_audited(edit self, audit: Audit) {
   item = candidates[Int(audit.number) % candidates.size]
   assignment = copy @office.assignment(item) else panic("it was finished")
   is_spot_check = @office.status(item) == :unchecked
-  named = Assignment {
+  @office.audit(item, audit.verdict)
+  @add_row(Row {
+    event: "audited",
+    item,
     clerk: if audit.names_clerk or is_spot_check { assignment.clerk } else { "" },
     task: if audit.names_task { assignment.task } else { "" },
-  }
-
-  @office.audit(item, audit.verdict)
-  @rows.push(@layout.audited_row(item, named, audit.verdict))
+    result: audit.verdict.name,
+  })
 }
 
 fn Log.add_withdrawn(edit self, withdrawal: Withdrawal) {
@@ -109,13 +113,12 @@ fn Log.add_withdrawn(edit self, withdrawal: Withdrawal) {
   item = @items[Int(withdrawal.number) % @items.size]
   assignment = copy @office.assignment(item) else panic("it was finished")
   @office.withdraw(item)
-  @rows.push(@layout.row(column => match column {
-    :event => "withdrawn"
-    :item => item
-    :clerk => if withdrawal.names_clerk { assignment.clerk } else { "" }
-    :task => if withdrawal.names_task { assignment.task } else { "" }
-    :result | :note => ""
-  }))
+  @add_row(Row {
+    event: "withdrawn",
+    item,
+    clerk: if withdrawal.names_clerk { assignment.clerk } else { "" },
+    task: if withdrawal.names_task { assignment.task } else { "" },
+  })
 }
 
 // Leaves out a line for a task that nobody has worked on, which a good log doesn't have.
@@ -123,12 +126,7 @@ fn Log.add_adopted(edit self, plan: Name, task: Str?) {
   if task is not none and not @office.levels().any(row => row.assignment.task == task) { return }
 
   @office.adopt(plan_named(plan), task)
-  @rows.push(@layout.row(column => match column {
-    :event => "adopted"
-    :item => plan.value
-    :task => task else ""
-    :clerk | :result | :note => ""
-  }))
+  @add_row(Row { event: "adopted", item: plan.value, task: task else "" })
 }
 
 fn write_log(layout: Layout, lines: [Line]) -> Log {
@@ -140,7 +138,7 @@ fn write_log(layout: Layout, lines: [Line]) -> Log {
       :audited(audit) => log.add_audited(audit)
       :withdrawn(withdrawal) => log.add_withdrawn(withdrawal)
       :adopted(plan, task) => log.add_adopted(plan, task?.value)
-      :cleared => log.rows.push(layout.row(_ => ""))
+      :cleared => log.add_row(Row {})
       :empty => log.rows.push("")
     }
   }
@@ -198,7 +196,7 @@ test "a row with one cell filled is refused at its line, and the lines before it
   name: Name,
 ) {
   log = write_log(Layout { ..layout, has_note: layout.has_note or filled == :note }, lines)
-  stray_row = log.layout.row(column => if column == filled { name.value } else { "" })
+  stray_row = log.layout.line_by(column => if column == filled { name.value } else { "" })
   stray_line = 2 + log.rows.size
 
   var office = new_office()
@@ -227,7 +225,7 @@ test "an audit with no clerk is refused if its item is unchecked, and only then"
     if status is some(:audited(_)) { continue }
 
     task = if names_task { log.office.assignment(item)?.task else "" } else { "" }
-    row = layout.audited_row(item, Assignment { clerk: "", task }, verdict)
+    row = layout.row(Row { event: "audited", item, task, result: verdict.name })
     var office = new_office(), refused_line: Int? = none
     log_file.replay(edit office, plans, layout.log(log.rows + [row])) catch invalid {
       refused_line = invalid.line
@@ -248,11 +246,10 @@ type RowKind = header | event | blank
 
 // What a good row of this kind has in this column.
 fn RowKind.value(self, column: Column) -> Text {
-  match (self, column) {
-    (:header, _) => column.name
-    (:event, :event) => "finished"
-    (:event, :item | :clerk | :task | :note) => "x"
-    (:event, :result) | (:blank, _) => ""
+  match self {
+    :header => column.name
+    :event => Row { event: "finished", item: "x", clerk: "x", task: "x", note: "x" }.cell(column)
+    :blank => ""
   }
 }
 
@@ -265,7 +262,7 @@ test "a line break in any cell of any row is refused at the line where the cell 
 ) {
   layout = Layout { ..drawn_layout, has_note: drawn_layout.has_note or broken == :note }
   rows = write_log(layout, lines).rows
-  row = layout.row(
+  row = layout.line_by(
     column => kind.value(column) + if column == broken { "{line_break.text} " } else { "" }
   )
   (text, line) = if kind is :header {
@@ -317,14 +314,8 @@ test "a log is refused at its first clash of spellings, and only for one" (
   var rows = List<Text>(), clerks = List<Spelling>(), tasks = List<Spelling>()
   var expected: Text? = none
   for index, (clerk, task) in works {
-    rows.push(layout.row(column => match column {
-      :event => "finished"
-      :item => "{index}"
-      :clerk => clerk.value
-      :task => task.value
-      :result | :note => ""
-    }))
-
+    row = Row { event: "finished", item: "{index}", clerk: clerk.value, task: task.value }
+    rows.push(layout.row(row))
     clerks.push(clerk)
     tasks.push(task)
     expected = expected else clash_in("clerk", clerks) else clash_in("task", tasks)
@@ -366,12 +357,12 @@ test "a finished line is refused exactly if its clerk or its task has no letter 
   clerk: Glyphs,
   task: Glyphs,
 ) {
-  row = layout.row(column => match column {
-    :event => "finished"
-    :item | :note => "”"
-    :clerk => clerk.map(glyph => glyph.value).join("")
-    :task => task.map(glyph => glyph.value).join("")
-    :result => ""
+  row = layout.row(Row {
+    event: "finished",
+    item: "”",
+    clerk: clerk.map(glyph => glyph.value).join(""),
+    task: task.map(glyph => glyph.value).join(""),
+    note: "”",
   })
 
   faulty = [("clerk", clerk), ("task", task)].first_where(
