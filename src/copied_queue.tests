@@ -3,26 +3,13 @@ import csv
 import ./ladder { Ladder, Level }
 import ./log_file
 import ./office { Assignment, Office }
+import ./pieces { Piece, text_of }
 import ./report
 
-// Cells are made of the pieces that decide whether the queue marks them.
-table Piece | text: Str {
-  minus     | "-"
-  mark      | "'"
-  equals    | "="
-  plus      | "+"
-  at        | "@"
-  comma     | ","
-  semicolon | ";"
-  tab       | "\t"
-  quote     | `"`
-  digit     | "1"
-  letter    | "ñ"
-}
+// A log's cell can't span lines.
+type Pieces = List<Piece> where it.size <= 3 and not it.has(:newline)
 
-type Pieces = List<Piece> where it.size <= 3
-
-fn cell_of(pieces: Pieces) -> Text { "{pieces.map(piece => piece.text).join("")}2".trim_start() }
+fn cell_of(drawn: Pieces) -> Text { text_of(drawn, "2").trim_start() }
 
 fn office_with(items: [Text], assignment: Assignment) -> Office {
   var office = Office(Ladder([Level { name: "full", percent: 100, clean_run: 0 }]), "seed")
@@ -50,11 +37,11 @@ fn accepts(edit office: Office, event: Event, cells: [Text]) -> Bool {
 data Typing { is_copied: Bool, adds_mark: Bool }
 
 test "a line counts for an item exactly if each cell is as finished or as the queue prints it" (
-  pieces: [Pieces; 3],
+  drawn: [Pieces; 3],
   typings: [Typing; 3],
   event: Event,
 ) {
-  finished = pieces.map(cell_of)
+  finished = drawn.map(cell_of)
   var office = office_with([finished[0]], Assignment { clerk: finished[1], task: finished[2] })
   printed = printed_rows(office)[0]
 

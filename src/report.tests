@@ -1,42 +1,23 @@
 import ./ladder { Ladder, Level }
 import ./office { Assignment }
+import ./pieces { Piece, text_of }
 import ./plan { Plan }
-
-// Names are made of the pieces that CSV or a spreadsheet treats specially.
-table Piece | text: Str {
-  letter    | "ñ"
-  digit     | "1"
-  space     | " "
-  comma     | ","
-  semicolon | ";"
-  quote     | `"`
-  mark      | "'"
-  newline   | "\n"
-  equals    | "="
-  plus      | "+"
-  minus     | "-"
-  at        | "@"
-}
 
 type Pieces = List<Piece> where it.size <= 4
 
 data Work { item: Pieces, clerk: Pieces, task: Pieces, is_audited: Bool }
 
-fn name_of(pieces: Pieces, suffix: Str) -> Text {
-  pieces.map(piece => piece.text).join("") + suffix
-}
-
 fn office_after(works: [Work], level_name: Pieces) -> Office {
   levels: List<Level> = [
     Level { name: "full", percent: 100, clean_run: 0 },
-    Level { name: name_of(level_name, "x"), percent: 0.05, clean_run: 1 },
+    Level { name: text_of(level_name, "x"), percent: 0.05, clean_run: 1 },
   ]
   var office = Office(Ladder(levels), "seed")
   for index, work in works {
-    item = name_of(work.item, "x{index}")
+    item = text_of(work.item, "x{index}")
     office.finish(item, Assignment {
-      clerk: name_of(work.clerk, "x"),
-      task: name_of(work.task, "x"),
+      clerk: text_of(work.clerk, "x"),
+      task: text_of(work.task, "x"),
     })
 
     if work.is_audited { office.audit(item, :clean) }
@@ -81,13 +62,13 @@ test "with named plans, each row of the levels ends with its task's" (
   own: Pieces,
 ) {
   var office = office_after(works, [])
-  plan = Plan { ..office.general_plan.value, name: name_of(general, "x") }
+  plan = Plan { ..office.general_plan.value, name: text_of(general, "x") }
   office.adopt(plan)
-  own_task = works.first().map(work => name_of(work.task, "x"))
-  if own_task is some(task) { office.adopt(Plan { ..plan, name: name_of(own, "y") }, task) }
+  own_task = works.first().map(work => text_of(work.task, "x"))
+  if own_task is some(task) { office.adopt(Plan { ..plan, name: text_of(own, "y") }, task) }
 
   expect levels(office).starts_with("clerk,task,level,percent,clean_run,plan\n")
   expected = read_back(levels(office_after(works, [])))
-    .map(row => row + [if row[1] == own_task { name_of(own, "y") } else { plan.name }])
+    .map(row => row + [if row[1] == own_task { text_of(own, "y") } else { plan.name }])
   expect read_back(levels(office)) == expected
 }
