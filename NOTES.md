@@ -33,14 +33,30 @@ These are the ones that neither SPEC.md nor README.md gives.
 - The audit of a recalled or an unchecked item counts like any other.
 - An item's id is unique across all clerks and tasks.
 
+### Withdrawals
+- A withdrawn item's id stays taken, and its clerk keeps their row in the levels.
+- A withdrawal, and an audit of a withdrawn item, may leave out the clerk and the task. A withdrawal
+  is refused if it has a result.
+
 ### Plans
+- A plan's rows are its levels in order, and needn't be adjacent. Each plan has to follow the rules
+  for levels.
+- An adoption has to spell its plan exactly, and its task as on an earlier finished line. It may
+  return to an earlier plan. An audit that was out still holds back a run, and a recall reaches
+  across adoptions.
 - An adoption counts a clerk's past errors again too, so each minor one costs a level of the plan
   that's now in force.
 - Adopting a plan for every task ends each task's own plan, even if the other tasks already had it.
+  It also covers the tasks that haven't been seen yet.
 - A levels file with no `plan` column has no plan to adopt, so every `adopted` line is refused.
-- If a plan's first row has no seed, any seed on its later rows is refused, even `--seed`'s own.
+- A plan's later rows leave the seed blank or repeat the first row's. If that has none, any seed on
+  them is refused, even `--seed`'s own.
+- If the levels file has a `plan` column and no `seed` column, a heading that contains "seed" in any
+  capitals, such as `New Seed`, is refused.
 
 ### Names and marks
+- White space and invisible characters are Unicode's White_Space and Default_Ignorable_Code_Point,
+  and capitals are compared by its simple case folding. The refusal of a clash names both lines.
 - A name's letters and digits are Unicode's letters and decimal digits, so "½", "①" and "Ⅳ" alone
   are refused. An invisible character is never a letter, though Unicode counts the Hangul fillers.
 - An audit or a withdrawal that names a clerk or a task has to spell it exactly as its item's

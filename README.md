@@ -1,12 +1,38 @@
 # Earned Quality Sampling
 
-A library, and a small command, that decide which of a data entry clerk's items get checked. Each
-clerk starts at full checking on each task, and earns lighter sampling with a run of clean audits.
-A critical error takes that away, and calls back the work that went unchecked.
+This library and its small command decide which of a data entry clerk's items get checked, for an
+office that can't afford to check them all. Each clerk starts at full checking on each task, and
+earns lighter sampling with a run of clean audits. A critical error takes that away, and calls back
+the work that went unchecked.
 
-## The command
+Before you rely on it, read its [limits](#limits) and [what's proved](#whats-proved).
 
-Build it with `stet build -o tmp/sampling`, and give it the levels, the log and a seed:
+## Running it
+
+The quality lead keeps two CSV files. **The levels file** starts with full checking. Each later
+level checks a smaller percent (above 0, with up to two decimals), and needs more clean audits in a
+row. This is example/levels.csv:
+
+    level,percent,clean_run
+    full,100,0
+    reduced,25,2
+    light,10,5
+
+**The log** has a line for each finished item and each audit, in the order they happened. This is
+how example/log.csv starts:
+
+    event,item,clerk,task,result
+    finished,INV-101,Ana,totals,
+    finished,INV-102,Ana,totals,
+    audited,INV-101,,,clean
+
+An audit of an item in the queue may leave out the clerk and the task. A spot check, which is an
+audit of an item that went unchecked, must name its clerk, as in `audited,INV-103,Ana,,clean`.
+
+Build the command, and give it both files and a seed. The seed decides which items are sampled, so
+choose one that the clerks can't guess, and use it on every run.
+
+    $ stet build -o tmp/sampling
 
     $ tmp/sampling levels example/levels.csv example/log.csv --seed cebu
     clerk,task,level,percent,clean_run
@@ -20,52 +46,12 @@ Build it with `stet build -o tmp/sampling`, and give it the levels, the log and 
     INV-106,Ana,totals,recheck
     INV-108,Ana,vendors,check
 
-Ana had earned 25% sampling on totals, until INV-105 came back critical. That recalled INV-103, and
-also INV-106, which she keyed while the audit was out. The queue lists the oldest work first. Its
-action is `check` for a sampled item and `recheck` for a recalled one.
+The first report gives each clerk's level on each task. The second is the queue, with the oldest
+work first. It says `check` for a sampled item and `recheck` for a recalled one. Ana had earned 25%
+sampling on totals, until INV-105 came back critical. That recalled INV-103, and also INV-106, which
+she keyed while the audit was out.
 
-To open the queue in a spreadsheet, import its `item` column as text. An id is written as it is, and
-a spreadsheet may otherwise turn 000123 into 123, or round a long one.
-
-The queue puts a `'` before what a spreadsheet would run as a formula, so it prints `-CN12` as
-`'-CN12`. An audit or a withdrawal may give its id, clerk and task either way. If an item that's
-already finished has exactly the id on the line, that's the one meant. So **where `-CN12` and
-`'-CN12` are both ids, a copied one can mean the other.**
-
-**The levels** are a CSV file. The first is full checking. Each later one checks a smaller percent
-(above 0, with up to two decimals), and needs more clean audits in a row.
-
-    level,percent,clean_run
-    full,100,0
-    reduced,25,2
-    light,10,5
-
-**The log** is a CSV file with a line for each event, in the order they happened. An audit of an
-item that's queued or withdrawn may leave out the clerk and the task.
-
-    event,item,clerk,task,result
-    finished,INV-101,Ana,totals,
-    audited,INV-101,,,clean
-
-**A spot check must name its clerk,** as in `audited,INV-103,Ana,,clean`. That's any audit of an
-item that's unchecked at that line, and without the name it's refused, since its id may be mistyped.
-An older log may need those names added. **A mistyped id can still pass** if it lands on a queued or
-withdrawn item or on one of the same clerk's, or if it's on a withdrawal.
-
-Spell each clerk and each task the same way throughout. A finished line is refused if its clerk
-differs from the clerk of an earlier one only in capitals, white space or invisible characters
-(Unicode's White_Space and Default_Ignorable_Code_Point), and likewise for its task. So `NIÑO`
-clashes with `Niño`, and `AnaCruz` with `Ana Cruz`. The message names both lines. **Any other
-misspelling, such as `Anna` or `Nino`, is still a new clerk** or task, and a critical error under
-that name neither demotes the real clerk nor recalls their work. Item ids are compared exactly, so
-`a1` isn't `A1`.
-
-Capitals are compared letter by letter, so `WEISS` and `Weiß` are two clerks, and so are `İpek` and
-`ipek`. An `ñ` that's saved as two characters, n and a tilde, isn't the usual `ñ` either. So `Niño`
-saved both ways is two clerks who look alike.
-
-A clerk and a task each need a letter or a digit, of any script, so a curly ditto mark (`”`) is
-refused. **`-do-` is still a clerk,** and so is a mark that Unicode counts as a letter, such as `々`.
+## What each result does to a clerk
 
 | Result | The clean run | The level | Recalls |
 |-|-|-|-|
@@ -73,46 +59,15 @@ refused. **`-do-` is still a clerk,** and so is a mark that Unicode counts as a 
 | `minor` | starts again | drops by one | nothing |
 | `critical` | starts again | drops to full checking | all unchecked work since the previous clean audit |
 
-The run carries on through a promotion, so above, `light` takes five clean audits in all. A result
-counts at its item's place in the work, so clean audits of later items can undo a late error's drop
-at once.
-
-**In either file,** a cell can't span lines, even in a column that's ignored. So a note of two lines
-is refused, and so is a ditto mark (`"`), which would otherwise swallow the lines after it. To put a
-`"` in a cell, quote the cell and double the mark, as in `"12"" pipe"`. **A file that's cut short in
-its last cell may be accepted,** so that `light,10,200` is read as `light,10,2`.
-
-**The seed** decides the samples. An item is selected if the first 8 bytes of the SHA-256 of
-`SEED:ITEM`, as a big-endian number modulo 10,000, are below 100 times its level's percent. Choose a
-seed that the clerks can't guess.
-
-Each run replays the whole log, so to change the levels or the seed, adopt a new plan, as below. A
-million items take a few seconds, however late their audits come, and with fifty adoptions too.
-
-An item has one audit, so a wrong result is corrected by editing its line. **Correcting a result can
-drop queued items** with no warning, since the later work is then sampled and recalled afresh.
-Compare the queue before and after.
-
-It exits with 1 for a mistake in a file, and names the line; with 2 for a wrong command line or a
-file that it can't read as UTF-8; and with 3 if a report couldn't be written in full. If the reader
-of a pipe goes away, as `| head` does, it exits quietly with 141.
+A result counts at its item's place in the work, however late it comes. The run carries on through a
+promotion, so `light` above takes five clean audits in all. An item is sampled or passed over once,
+when it's finished, so a new level applies only to later work.
 
 ## Withdrawing an invoice
 
-A queued invoice that's lost or cancelled would hold back its clerk's run for good. Add a
-`withdrawn` line to the end of the log, as example/withdrawal.csv does:
-
-    event,item,clerk,task,result
-    finished,INV-103,Ana,totals,
-    finished,INV-104,Ana,totals,
-    finished,INV-105,Ana,totals,
-    finished,INV-106,Ana,totals,
-    audited,INV-104,,,clean
-    audited,INV-105,,,clean
-    withdrawn,INV-103,,,
-
-INV-103 leaves the queue, and the two clean audits that it held back promote Ana at once. INV-106
-was selected before that, so it's still to be checked.
+A queued invoice that's lost or cancelled would hold back its clerk's run for good. Add a line such
+as `withdrawn,INV-103,,,` to the end of the log. In example/withdrawal.csv, that releases two clean
+audits, which promote Ana at once. INV-106 was sampled before that, so it's still to be checked.
 
     $ tmp/sampling levels example/levels.csv example/withdrawal.csv --seed cebu
     clerk,task,level,percent,clean_run
@@ -122,22 +77,14 @@ was selected before that, so it's still to be checked.
     item,clerk,task,action
     INV-106,Ana,totals,check
 
-Any finished item may be withdrawn, queued or not, and even at full checking. It's never in the
-queue again, and a recall passes over it. The withdrawal neither adds to the run nor ends it, and a
-second one changes nothing. The id stays taken, and the clerk keeps their row in the levels.
-
-**A withdrawal doesn't cancel an audit.** The item's result counts as usual, whether it comes before
-the withdrawal or after. A clean one adds to the run, and a recall goes back no further than that.
-An error still costs the clerk, and a critical one still recalls their other work.
-
-The line may leave out the clerk and the task. It's refused if it gives others than the item's own,
-if it has a result, or if no earlier line finished that item.
+Any finished item may be withdrawn, even at full checking. It's never in the queue again, and a
+recall passes over it. The withdrawal neither adds to the run nor ends it.
 
 ## Changing the plan
 
-Give the levels file a `plan` column, and if you like a `seed` column. The rows with the same plan
-name, spelled exactly, are that plan's levels in order, and needn't be adjacent. Every plan has to
-follow the rules above. The first row's plan is in force for every task at the start.
+To change the levels or the seed from now on, give the levels file a `plan` column, and if you like
+a `seed` column. The rows with exactly the same plan name are that plan's levels. The first row's
+plan is in force at the start. This is example/plans.csv:
 
     plan,level,percent,clean_run,seed
     jan,full,100,0,
@@ -145,23 +92,10 @@ follow the rules above. The first row's plan is in force for every task at the s
     feb,full,100,0,mactan
     feb,light,20,4,
 
-A plan's seed is on its first row, and its other rows leave it blank or repeat it. A plan with none
-uses `--seed`, and not the seed of the plan before it. So if `--seed` has leaked, give every later
-plan a seed. No report or message shows one.
+A plan's seed is on its first row, and a plan with none uses `--seed`.
 
-If the file has a `plan` column and no `seed` column, a heading that contains "seed" in any
-capitals, such as `New Seed`, is refused. **A heading such as `sede` is still ignored,** and its
-plans then use `--seed`.
-
-To change plans, add an `adopted` line to the end of the log, with the plan in the `item` column:
-
-    finished,INV-103,Ana,totals,
-    adopted,feb,,totals,
-    finished,INV-104,Ana,totals,
-
-That puts `feb` in force for every clerk on totals. The task has to be spelled exactly as on an
-earlier finished line. With no task, as in `adopted,feb,,,`, it's for every task, including those
-that had their own plan and those not yet seen. You may return to an earlier plan.
+Then add a line such as `adopted,feb,,totals,` to the end of the log. That puts `feb` in force for
+every clerk on totals. With no task, as in `adopted,feb,,,`, it's for every task.
 
     $ tmp/sampling levels example/plans.csv example/change.csv --seed cebu
     clerk,task,level,percent,clean_run,plan
@@ -175,15 +109,79 @@ that had their own plan and those not yet seen. You may return to an earlier pla
 
 Ana's two clean audits had earned light sampling under `jan`, which passed over INV-103, and that
 stands. But a clerk's level is what all their audits earn under the plan now in force. `feb` needs
-four, so she's back at full checking with the same run, and INV-104 is checked. An audit that was
-out still holds back a run, and a recall reaches across adoptions.
+four, so she's back at full checking.
 
-**Editing a plan that's been used, or changing `--seed`, still rewrites the past.** So does putting
-another plan on the first row. Past items are then sampled afresh, and queued ones can drop out
-unaudited, with no warning. Add a new plan below the old ones instead. If your file has no `plan`
-column yet, add one and give all the present rows the same name. Clear any `seed` column that it
-has, and rename any other heading with that word, since they're ignored only while there's no `plan`
+## Limits
+
+Nothing is saved between runs. Each one replays the whole log, so some edits change the past.
+
+- **Editing a plan that's been used, or changing `--seed`, rewrites the past.** So does putting
+  another plan on the first row. Past items are sampled afresh, and queued ones can drop out
+  unaudited, with no warning. Add a new plan below the old ones instead.
+- **Correcting a result can drop queued items too.** An item has one audit, so a wrong result is
+  corrected by editing its line, as is a wrong withdrawal or adoption. Compare the queue before and
+  after. If an audited item has become unchecked, its audit needs the clerk's name, as the spot
+  checks in an older log may.
+
+Some mistakes in the files aren't caught.
+
+- **A mistyped id can pass** if it lands on a queued or withdrawn item or on one of the same
+  clerk's, or if it's on a withdrawal. Ids are compared exactly, so `a1` isn't `A1`.
+- **A misspelled name, such as `Anna` or `Nino`, is a new clerk** or task. A critical error under
+  that name neither demotes the real clerk nor recalls their work. Only a slip of capitals, white
+  space or invisible characters is refused. Capitals are compared letter by letter, so `WEISS` and
+  `Weiß` are two clerks, as are `İpek` and `ipek`. So is `Niño` with its `ñ` saved as one character
+  and as two.
+- **`-do-` is a clerk,** and so is a mark that Unicode counts as a letter, such as `々`.
+- **A file that's cut short in its last cell may be accepted,** so that `light,10,200` is read as
+  `light,10,2`.
+- **A heading such as `sede` is ignored,** and its plans then use `--seed`.
+- **Where `-CN12` and `'-CN12` are both ids, one that's copied from the queue can mean the other,**
+  since the queue prints the first as `'-CN12`.
+
+Some rules may surprise you.
+
+- **A late error may cost no level,** since the clean audits of later items can undo its drop at
+  once. If it was holding those audits back, its return may even promote the clerk. A late minor
+  error may also cost several levels, if it splits a run.
+- **A withdrawal doesn't cancel an audit,** whichever comes first. A clean result adds to the run,
+  and a recall goes back no further than that. An error still costs the clerk, and a critical one
+  still recalls their other work.
+- **A plan with no seed uses `--seed`,** and not the seed of the plan before it. So if `--seed` has
+  leaked, give every later plan a seed.
+- **A cell can't span lines,** even in a column that's ignored. So a note of two lines is refused,
+  and so is a ditto mark (`"`). To put a `"` in a cell, quote the cell and double the mark, as in
+  `"12"" pipe"`.
+- **A spreadsheet may turn the id 000123 into 123,** or round a long one. Import the queue's `item`
+  column as text.
+- **The library doesn't have the log's rules on names and spot checks.** To an `Office`, "Ana" and
+  "ana" are two clerks.
+
+## Finer points
+
+**Names.** A clerk and a task each need a letter or a digit, of any script. A finished line is
+refused if its clerk or its task differs from an earlier one only in capitals, white space or
+invisible characters, as `NIÑO` does from `Niño`, and `AnaCruz` from `Ana Cruz`.
+
+**Marks.** A report puts a `'` before what a spreadsheet would run as a formula. An audit or a
+withdrawal may give its id, clerk and task with or without those marks. If a finished item has
+exactly the id on the line, that's the one meant.
+
+**Adding a `plan` column.** Give all the present rows the same plan name. Clear any `seed` column,
+and rename any other heading with that word, since they're ignored only while there's no `plan`
 column.
+
+**Sampling.** An item is sampled if the first 8 bytes of the SHA-256 of `SEED:ITEM`, as a big-endian
+number modulo 10,000, are below 100 times its level's percent. No report or message shows a seed.
+
+**Speed.** A million items take a few seconds, however late their audits come, and with fifty
+adoptions too.
+
+**Exit codes.** The command exits with 1 for a mistake in a file, and names the line. It exits with
+2 for a wrong command line or a file that it can't read as UTF-8, and with 3 if a report couldn't be
+written in full. If the reader of a pipe goes away, as `| head` does, it exits quietly with 141.
+
+NOTES.md has the remaining rules.
 
 ## The library
 
@@ -191,134 +189,93 @@ Add it to your project with `stet add DIR cebu/sampling`, where DIR is this fold
 lists what you can import. It uses no files and no clock.
 
 ```stet
-import cebu/sampling { Assignment, Ladder, Level, Office }
+import cebu/sampling { Assignment, Ladder, Level, Office, Plan }
 
 test "a clean audit earns lighter checking" {
-  ladder = Ladder([
-    Level { name: "full", percent: 100, clean_run: 0 },
-    Level { name: "light", percent: 10, clean_run: 1 },
-  ])
-  var office = Office(ladder, "cebu")
+  full = Level { name: "full", percent: 100, clean_run: 0 }
+  light = Level { name: "light", percent: 10, clean_run: 1 }
+  var office = Office(Ladder([full, light]), "cebu")
   office.finish("INV-101", Assignment { clerk: "Ana", task: "totals" })
   expect office.queue()[0].item == "INV-101"
 
   office.audit("INV-101", :clean)
   expect office.levels()[0].level.name == "light"
+
+  // Leave out the task to adopt a plan for every task.
+  office.adopt(Plan { name: "strict", ladder: Ladder([full]), seed: "mactan" }, "totals")
+  expect office.levels()[0].level.name == "full"
+  expect office.plan_for("totals").name == "strict"
+
+  // A withdrawn item has this status unless it has an audit.
+  office.finish("INV-102", Assignment { clerk: "Ana", task: "totals" })
+  office.withdraw("INV-102")
+  expect office.queue().is_empty() and office.status("INV-102") == :withdrawn
 }
 ```
 
-To change the levels or the seed from then on, adopt a `Plan` for one task, or leave out the task to
-adopt it for all. `Office.starting_with(plan)` makes an office whose first plan has a name too.
-
-```stet
-full = Level { name: "full", percent: 100, clean_run: 0 }
-strict = Plan { name: "strict", ladder: Ladder([full]), seed: "mactan" }
-office.adopt(strict, "totals")
-expect office.levels()[0].level.name == "full"
-expect office.plan_for("totals").name == "strict"
-```
-
-To withdraw an item, give its id. Its status is then `:withdrawn`, unless it has an audit.
-
-```stet
-office.finish("INV-102", Assignment { clerk: "Ana", task: "totals" })
-office.withdraw("INV-102")
-expect office.queue().is_empty() and office.status("INV-102") == :withdrawn
-```
-
-The CSV files belong to the command: src/levels_file.stet and src/log_file.stet read them, and
-src/report.stet writes the two reports. The rules on names and spot
-checks are the log's alone. An `Office` compares names exactly, so to it "Ana" and "ana" are two
-clerks.
+`Office.starting_with(plan)` makes an office whose first plan has a name too.
 
 ## What's proved
 
-The proofs take the claims of Stet's own libraries, such as its CSV parser and writer, as given.
-They cover the calls that return, and say nothing of memory.
+The proofs take the claims of Stet's own libraries, such as its CSV parser, as given. They cover the
+calls that return, and say nothing of memory. Some indexes, sums and `require` lines are checked as
+the program runs, and it isn't proved that none of those checks can fail.
 
-**The office.** These hold for every sequence of events that an `Office` accepts. src/rules.stet
-states the rules.
+These hold for every sequence of events that the library's `Office` accepts. src/rules.stet states
+the rules.
 
-- A clerk's level and run are those that the table above gives for their items, taken in the order
-  the work was done, under the plan now in force for the task. The run is exactly the clean audits
-  after their last error and before their oldest item in the queue, whatever the plan.
-- Adopting a plan changes neither the queue nor whether any finished item was selected. It puts the
-  plan in force for just the task that it names, or else for every task. No other event changes a
-  task's plan.
-- A withdrawn item is never in the queue again, and withdrawing it puts no other item in and takes
-  no other out. Withdrawing it again, or after its audit, changes nothing.
-- Until it's audited, a withdrawn item counts toward the level and the run just as an unchecked one
-  does. A withdrawal never puts a clerk on a stricter level or shortens their run, and it changes
-  neither unless the item was in the queue. No event wipes out an audit's result.
-- An item in the queue holds back the clean audits after it, but not an error.
-- A clerk on a lighter level has at least as many clean audits as the plan in force needs for it,
-  all after their last critical error and before their oldest item in the queue.
-- An error never leaves a clerk on a lighter level than a clean audit of that item would have. But
-  it does take the item out of the queue, so the clean audits that it held back may promote them.
+- A clerk's level and run are those that the table above gives for their items, in the order the
+  work was done, under the plan now in force. Nobody is on a lighter level without the clean audits
+  that it needs, all after their last critical error and before their oldest item in the queue.
+- An item in the queue holds back the clean audits after it, but not an error. An error never leaves
+  a clerk on a lighter level than a clean audit of that item would have.
 - A critical error recalls every unchecked item since that clerk's previous clean audit on the task,
-  except those that are withdrawn. No audit changes any other item.
-- No item is in the queue twice. The queue has exactly the items that were sampled or recalled and
-  haven't been audited or withdrawn, oldest first.
-- The levels have one row for each clerk on each of their tasks, sorted by clerk and then by task.
-- Whether an item is sampled depends only on its id, and on the seed and the clerk's level at the
-  time it's finished. At full checking, every item is. The formula itself is only tested.
-- A finished item, an audit or a withdrawal changes nothing for another clerk or another task. A
-  refused event changes nothing.
+  except those that are withdrawn. No audit changes any other item, and no result is ever wiped out.
+- The queue has exactly the items that were sampled or recalled and haven't been audited or
+  withdrawn, once each and oldest first. The levels have one row for each clerk on each of their
+  tasks, sorted by clerk and then by task.
+- Whether an item is sampled depends only on its id, and on the seed and the clerk's level when it's
+  finished. At full checking, every item is.
+- A withdrawn item is never in the queue again, and no other item enters or leaves it for that. A
+  withdrawal never puts a clerk on a stricter level or shortens their run. Withdrawing an item
+  again, or after its audit, changes nothing.
+- Adopting a plan changes neither the queue nor whether any finished item was sampled. It's in force
+  for just the task that it names, or else for every task.
+- A finished item, an audit or a withdrawal changes nothing for another clerk or another task.
 - An event is refused only for a blank name, an item that's finished or audited twice, an audit or a
-  withdrawal of an item that isn't finished, or an adoption for a task that has no finished item. A
-  list of levels is accepted exactly when it follows the rules above and each level has a name of
-  its own. Which message a refusal gets is only tested.
-- However long the log is, recording an audit takes no more than a fixed number of steps, plus a
-  fixed number for each item that it recalls. Running times are only tested.
+  withdrawal of an unfinished item, or an adoption for a task that has no finished item. It then
+  changes nothing. Levels are accepted exactly when they follow the rules above and each has a name
+  of its own.
+- However long the log is, an audit takes no more than a fixed number of steps, plus a fixed number
+  for each item that it recalls.
 
-The rest is about the command. Its parts are proved one at a time. **That they all work on the same
-office, so that a report reflects every line of the log, is only tested.**
+The command's parts are proved one at a time.
 
-**The log.** If a log is accepted, each line after the header, apart from blank rows, was read as
-exactly one event, in order and from the right columns, and an office accepted that event. An audit
-or a withdrawal is of the item with exactly the id on its line, or if there's none, with that id
-less its `'` marks. An unchecked item gets a result only from a line that names its clerk, with or
-without such marks. Each adoption is of a plan that was read, with exactly the name on its line. No
-two of the log's clerks, and no two of its tasks, differ only in capitals (compared letter by
-letter), white space or invisible characters. That a good log is accepted is only tested, and so is
-that the marks have to be just those that the queue prints.
-
-**The levels file.** If it's accepted, its plans have exactly as many levels in all as it has lines
-after the header that aren't blank rows. With no `plan` column it's one plan, which uses `--seed`.
-That each level has its line's values and is in the right plan, and a named plan's seed, are only
-tested.
-
-**The reports.** No cell would run as a formula, since a `'` is added where one could. Without those
-marks, each report reads back as its header and exactly the office's rows, in order. How a percent
-is spelled, and that the `plan` column is there just when the levels file has one, are only tested.
-
-**The command.** The plans are read from the levels file with the seed that was given, the office
-starts with the first, and the log is replayed once with those plans. The command exits with 0 only
-after the whole report was written, and with 3 exactly when writing it failed, unless a closed pipe
-ended it first. That a good run succeeds, how the command line is read and that you get the report
-you asked for are only tested.
+- If a log is accepted, each row after the header that isn't blank was read as exactly one event, in
+  order and from the right columns, and an office accepted it. An unchecked item gets a result only
+  from a line that names its clerk. No two clerks, and no two tasks, differ only in capitals
+  (compared letter by letter), white space or invisible characters.
+- If a levels file is accepted, its plans have exactly as many levels in all as it has rows after
+  the header that aren't blank. With no `plan` column it's one plan, which uses `--seed`.
+- No cell of a report would run as a formula. Without its `'` marks, a report reads back as its
+  header and exactly the office's rows, in order.
+- The log is replayed once, with the plans from the levels file. The command exits with 0 only after
+  the whole report was written, and with 3 exactly when writing it failed, unless a closed pipe
+  ended it first.
 
 ## What's only tested
 
-- The sampling formula, against known answers and on drawn seeds and ids, and how evenly it selects.
-- The values that are read from the levels file, the order of its plans, and the refusal of a blank
-  plan, of another seed on a later row or of a misspelled `seed` heading.
-- That no report or message shows a seed, and that files with no plans, and logs with no
-  withdrawals, get the reports they used to.
-- The refusal of a carriage return in a cell, and of an audit or a withdrawal that names the wrong
-  clerk or task.
-- The refusal of a clerk or a task with no letter and no digit.
-- That good files are accepted, on drawn logs and levels with their columns in any order.
-- The messages and their line numbers, and the exit codes 1, 2 and 141.
-
-Besides the proofs, the library is compared with a slow, separate model on drawn events. Scripts run
-the built program on a million items, also with fifty adoptions, with half of them withdrawn and
-with the whole queue copied into the log, on one clerk's long history, and with output that can't be
-written or is cut short.
-
-## What's checked at run time
-
-Indexes, sums and a few `require` lines are checked as the program runs, wherever the compiler
-doesn't prove them. It isn't proved that none of those checks can fail.
-
-NOTES.md lists any open question about the spec, and the finer rules.
+- It's only tested that the command's parts all work on the same office, so that the report you
+  asked for reflects every line of the log.
+- The sampling formula is tested on known answers and drawn seeds, and for how evenly it selects.
+- Tests show that good files are accepted, with their columns in any order. They also check each
+  level's values, which plan it's in, and the plans' order and seeds.
+- Tests cover the refusal of a wrong clerk or task, a name with no letter or digit, a mark that the
+  queue wouldn't print, a carriage return in a cell, a blank plan, another seed on a later row and a
+  misspelled `seed` heading.
+- The command line, the messages and their line numbers, and the exit codes 1, 2 and 141 are only
+  tested. So are how a percent is spelled, when a report has a `plan` column, and that nothing shows
+  a seed.
+- The library is compared with a slow, separate model on drawn events. Scripts run the built command
+  on a million items, on one clerk's long history, and with output that can't be written. Running
+  times are only tested.
